@@ -1,0 +1,46 @@
+test "a range includes its last byte" {
+  expect parse_line("send 7 0-99/250")?.event
+    == Event.send(Send { batch: 7, size: 250, span: Span { start: 0, end: 100 } })
+}
+
+test "blank lines, comments and extra spaces are ignored" {
+  expect parse_line(each("", " \t", "# send 7 0-99/250")) is none
+  expect parse_line(" disconnect\t# timed out") == Entry { date: none, event: :disconnect }
+}
+
+test "the date is the one that the clinic wrote" {
+  stamp = each("2027-01-04", "2027-01-04T00:30:00+03:00", "2027-01-04T23:59")
+  expect parse_line("{stamp} disconnect")
+    == Entry { date: time.Date.of(2027, 1, 4), event: :disconnect }
+}
+
+test "each mistake is named" {
+  expect parse_line([0xff]) fails :not_text
+  expect parse_line("2027-02-30 disconnect") fails :bad_date
+  expect parse_line(each("2027-01-04", "sent 7 0-9/10")) fails :unknown_event
+  expect parse_line("disconnect 7") fails :bad_disconnect
+  expect parse_line("send 7 5-4/10") fails :backward_range
+  expect parse_line("send 7 0-10/10") fails :past_the_end
+  expect parse_line("ack 7 11/10") fails :past_the_end
+  expect parse_line("ack 72057594037927937 0/1") fails :number_too_large
+  expect parse_line("ack 7 0/99999999999999999999") fails :number_too_large
+}
+
+test "a malformed send is refused" {
+  line = each("send", "send 7 0-9", "send 7 9/10", "send -7 0-9/10", "send 7 0-/10")
+  expect parse_line(line) fails :bad_send
+}
+
+test "a malformed acknowledgment is refused" {
+  expect parse_line(each("ack 7", "ack 7 5", "ack 7 +5/10", "ack 7 5/10 ok")) fails :bad_ack
+}
+
+test "every event reads back as it was written" (event: Event) {
+  line = match event {
+    :send(send) => "send {send.batch} {send.span.start}-{send.span.end - 1}/{send.size}"
+    :ack(ack) => "ack {ack.batch} {ack.kept}/{ack.size}"
+    :disconnect => "disconnect"
+  }
+
+  expect parse_line(line) == Entry { date: none, event }
+}
