@@ -1,0 +1,74 @@
+// A set of positions in a batch, which is how a resent byte is told from a new one.
+import ./log { Span }
+
+pub type ByteSet { spans: List<Span> = [] }
+  // The spans are in order, with a gap between any two.
+  claim every later in 0..@spans.size {
+    every earlier in 0..later { @spans[earlier].end < @spans[later].start }
+  }
+
+pub fn ByteSet.new() -> ByteSet { ByteSet {} }
+
+pub spec fn ByteSet.has(self, byte: Int) -> Bool {
+  any span in @spans { span.start <= byte < span.end }
+}
+
+pub fn ByteSet.add(edit self, span: Span) {
+  claim every byte: Int {
+    @has(byte) == ((old self).has(byte) or span.start <= byte < span.end)
+  }
+
+  // The spans from `first` up to `past` overlap or touch the new one, so they merge with it.
+  first = @spans.partition_point(each => each.end < span.start)
+  past = @spans.partition_point(each => each.start <= span.end)
+  if first == past { return @spans.insert(first, span) }
+
+  @spans[first] = Span {
+    start: min(span.start, @spans[first].start),
+    end: max(span.end, @spans[past - 1].end),
+  }
+
+  @spans.remove_range(first + 1, past)
+}
+
+// How many of the bytes from `start` up to, but not including, `end` are in the set.
+pub spec fn ByteSet.members_between(self, start: Int, end: Int) -> Int {
+  range_list(start, end).count(byte => @has(byte))
+}
+
+pub fn ByteSet.count_between(self, start: Size, end: Size) -> Size {
+  require start <= end
+
+  claim result == @members_between(start, end)
+
+  first = @spans.partition_point(span => span.end <= start)
+  var count = 0, counted_to = start
+  for at in first..@spans.size {
+    invariant start <= counted_to <= end and count == @members_between(start, counted_to)
+    invariant every earlier in 0..at { min(@spans[earlier].end, end) <= counted_to }
+    invariant at == @spans.size or counted_to <= max(@spans[at].start, start)
+
+    span = @spans[at]
+    if span.start >= end { break }
+    from = max(span.start, start)
+    to = min(span.end, end)
+    proof count_run(self, start, counted_to, from, false)
+    proof count_run(self, start, from, to, true)
+    count += to - from
+    counted_to = to
+  }
+
+  proof count_run(self, start, counted_to, end, false)
+  count
+}
+
+// A run of bytes that are all in the set adds its length to a count, and a gap adds nothing.
+proof fn count_run(set: ByteSet, start: Int, from: Int, to: Int, is_inside: Bool) {
+  require start <= from <= to
+  require every byte in from..to { set.has(byte) == is_inside }
+
+  claim set.members_between(start, to)
+    == set.members_between(start, from) + if is_inside { to - from } else { 0 }
+
+  range_list_join(start, from, to)
+}
