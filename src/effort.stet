@@ -1,0 +1,127 @@
+// Joins all the attempts to upload one batch into an effort, and accounts for their bytes.
+import ./byte_set { ByteSet }
+import ./log { Span }
+
+// A sum of bytes over many sends or batches, which may not fit in an Int.
+pub type Total = i128
+
+pub table Outcome | is_failure: Bool | description: Str {
+  open            | false            | "still open"
+  confirmed       | false            | "confirmed"
+  disconnected    | true             | "disconnected"
+  restarted       | true             | "went back"
+}
+
+// One run of sends, in which no byte is sent twice.
+pub data Attempt {
+  line: Size,  // The line of the log that has its first send.
+  sent_from: Size,
+  sent_to: Size,
+  kept: Size,  // How far the server's copy reached, going by what it said before the next attempt.
+  sent: Total = 0,
+  resent: Total = 0,
+  got_farther: Bool = false,  // It sent a new byte, or the server kept more than it ever had.
+  outcome: Outcome = :open,
+}
+
+pub type Effort {
+  pub readonly size: Size,
+  pub readonly kept: Size = 0,        // What the server last said that it has.
+  pub readonly progress: Size = 0,    // The most that the server has ever said that it has.
+  pub readonly forgotten: Total = 0,  // Bytes that the server acknowledged, and later didn't have.
+  pub readonly unlogged: Total = 0,   // Bytes that the server acknowledged with no send in the log.
+  pub readonly attempts: List<Attempt> = [],
+  ever_sent: ByteSet = ByteSet.new(),
+  in_flight: ByteSet = ByteSet.new(),  // What the open attempt has sent, if there is one.
+}
+  claim @kept <= @progress <= @size
+
+pub fn Effort.new(size: Size) -> Effort { Effort { size } }
+
+pub fn Effort.is_confirmed(self) -> Bool { @kept == @size }
+
+// Records a send, and returns how many of its bytes had been sent before.
+pub fn Effort.send(edit self, span: Span, line: Size) -> Size {
+  require span.end <= @size
+
+  // A client that goes back over its own bytes has given up on that attempt, even if no disconnect
+  // was logged, as after a power cut.
+  if @in_flight.count_between(span.start, span.end) > 0 { @end_attempt(:restarted) }
+  if not @has_open_attempt() {
+    @attempts.push(Attempt {
+      line,
+      sent_from: span.start,
+      sent_to: span.end,
+      kept: min(@kept, span.start),
+    })
+  }
+
+  resent = @ever_sent.count_between(span.start, span.end)
+  @ever_sent.add(span)
+  @in_flight.add(span)
+
+  edit attempt = @attempts[@attempts.size - 1]
+  attempt.sent_from = min(attempt.sent_from, span.start)
+  attempt.sent_to = max(attempt.sent_to, span.end)
+  attempt.sent += span.end - span.start
+  attempt.resent += resent
+  if resent < span.end - span.start { attempt.got_farther = true }
+  resent
+}
+
+// Records that the server has the first `kept` bytes, and returns how many of them are progress.
+pub fn Effort.acknowledge(edit self, kept: Size) -> Size {
+  require kept <= @size
+
+  gained = max(kept - @progress, 0)
+  if kept < @kept { @forgotten += @kept - kept }
+  @kept = kept
+  @progress += gained
+
+  // What the server has must have been sent, perhaps before the log began.
+  if kept > 0 {
+    @unlogged += kept - @ever_sent.count_between(0, kept)
+    @ever_sent.add(Span { start: 0, end: kept })
+  }
+
+  // The latest attempt gets the credit even if it has ended, since a client often learns what the
+  // server kept only when it connects again.
+  if not @attempts.is_empty() {
+    edit attempt = @attempts[@attempts.size - 1]
+    attempt.kept = max(attempt.kept, kept)
+    if gained > 0 { attempt.got_farther = true }
+    if kept == @size {
+      attempt.outcome = :confirmed
+      @in_flight = ByteSet.new()
+    }
+  }
+
+  gained
+}
+
+pub fn Effort.disconnect(edit self) { @end_attempt(:disconnected) }
+
+fn Effort.has_open_attempt(self) -> Bool { @attempts.last()?.outcome == Outcome.open }
+
+fn Effort.end_attempt(edit self, failure: Outcome) {
+  if not @has_open_attempt() { return }
+
+  // Sending a batch that the server already has is a waste, but it can't fail.
+  @attempts[@attempts.size - 1].outcome = if @is_confirmed() { :confirmed } else { failure }
+  @in_flight = ByteSet.new()
+}
+
+pub fn Effort.failures(self) -> Size { @attempts.count(attempt => attempt.outcome.is_failure) }
+
+pub fn Effort.sent(self) -> Total { @attempts.sum(attempt => attempt.sent) }
+
+pub fn Effort.resent(self) -> Total { @attempts.sum(attempt => attempt.resent) }
+
+// The bytes of the open attempt that the server hasn't answered for yet.
+pub fn Effort.awaiting(self) -> Size {
+  attempt = @attempts.last() else return 0
+  @in_flight.count_between(max(@kept, attempt.kept), @size)
+}
+
+// The bytes that were sent for nothing: lost on the way, duplicates, or forgotten by the server.
+pub fn Effort.discarded(self) -> Total { @sent() + @unlogged - @kept - @awaiting() }
