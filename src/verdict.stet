@@ -1,0 +1,82 @@
+// Tells a weak link from a batch that always fails at the same place.
+import ./effort { Attempt, Effort }
+
+pub type Repeats = Size where it >= 2, "has to be at least 2"
+
+pub data Rules {
+  stuck_after: Repeats = 3,
+  within: Size? = none,  // How far apart two failures may be, and still be at the same place.
+}
+
+// In order of how much attention each needs.
+pub table Verdict | label: Str {
+  confirmed       | "confirmed"
+  unfinished      | "unfinished"
+  slow            | "weak link, slow"
+  repeating       | "weak link, repeating"
+  stuck           | "STUCK"
+}
+
+// How far an attempt got.
+pub data Place { sent_to: Size, kept: Size }
+
+// Buffers blur where a connection breaks, but not by more than about this much.
+const max_default_tolerance = 65_536
+
+// Only this many times `stuck_after` stalls are compared, so that one old attempt that went farther
+// can't hide a batch that has failed at one place ever since.
+const window_factor = 4
+
+pub fn Rules.tolerance(self, batch_size: Size) -> Size {
+  @within else min(batch_size / 100, max_default_tolerance)
+}
+
+// A stall is an attempt that failed without getting any farther. These are the effort's latest run.
+pub fn stalls(attempts: [Attempt]) -> [Attempt] {
+  var end = attempts.size
+  if attempts.last() is some(last) and last.outcome is :open and not last.got_farther { end -= 1 }
+
+  var start = end
+  while start > 0 and is_stall(attempts[start - 1]) { start -= 1 }
+  attempts[start..end]
+}
+
+fn is_stall(attempt: Attempt) -> Bool { attempt.outcome.is_failure and not attempt.got_farther }
+
+pub fn recent_stalls(attempts: [Attempt], rules: Rules) -> [Attempt] {
+  run = stalls(attempts)
+  run[max(run.size - window_factor * rules.stuck_after, 0)..]
+}
+
+// The place that none of these attempts got past.
+pub fn farthest_place(attempts: [Attempt]) -> Place {
+  var place = Place { sent_to: 0, kept: 0 }
+  for attempt in attempts {
+    place.sent_to = max(place.sent_to, attempt.sent_to)
+    place.kept = max(place.kept, attempt.kept)
+  }
+
+  place
+}
+
+pub fn count_reaching(attempts: [Attempt], place: Place, tolerance: Size) -> Size {
+  attempts.count(
+    attempt => place.sent_to - attempt.sent_to <= tolerance
+      and place.kept - attempt.kept <= tolerance
+  )
+}
+
+pub fn judge(effort: Effort, rules: Rules) -> Verdict {
+  if effort.is_confirmed() { return :confirmed }
+
+  recent = recent_stalls(effort.attempts, rules)
+  if recent.size >= rules.stuck_after {
+    // Attempts that broke off sooner don't clear a batch, since a bad one may be on a weak link
+    // too.
+    reached = count_reaching(recent, farthest_place(recent), rules.tolerance(effort.size))
+    return if reached >= rules.stuck_after { :stuck } else { :repeating }
+  }
+
+  advances = effort.attempts.count(attempt => attempt.got_farther)
+  if advances >= 2 and effort.failures() > 0 { :slow } else { :unfinished }
+}

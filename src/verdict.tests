@@ -1,0 +1,78 @@
+import ./log { Span }
+
+// Makes an effort whose attempts each send from byte 0 up to a stop, and get no answer.
+fn failing_at(stops: [Int], size: Size = 1000) -> Effort {
+  var effort = Effort.new(size)
+  for stop in stops {
+    _ = effort.send(Span { start: 0, end: stop }, 1)
+    effort.disconnect()
+  }
+
+  effort
+}
+
+fn verdict_of(stops: [Int]) -> Verdict { judge(failing_at(stops), Rules {}) }
+
+test "it takes three attempts that get no farther to be stuck" {
+  expect verdict_of([400, 400, 400]) == :unfinished
+  expect verdict_of([400, 400, 400, 400]) == :stuck
+  expect judge(failing_at([400, 400, 400]), Rules { stuck_after: 2 }) == :stuck
+  expect judge(failing_at([400, 400, 400, 400]), Rules { stuck_after: 4 }) == :unfinished
+}
+
+test "getting farther by a single byte is slow, however often it fails" {
+  expect verdict_of([400, 401, 402, 403, 404]) == :slow
+  expect verdict_of([400, 400, 400, 400, 401]) == :slow
+}
+
+test "failing at different places is a weak link" {
+  expect verdict_of([800, 200, 500, 300]) == :repeating
+  expect verdict_of([800, 500, 200, 200, 200]) == :repeating
+}
+
+test "a weak link doesn't hide a stuck batch" {
+  expect verdict_of([400, 400, 90, 400, 250, 400, 30]) == :stuck
+}
+
+test "an old attempt that went farther hides a stuck batch only for a while" {
+  expect verdict_of([800, 500] + List.filled(11, 200)) == :repeating
+  expect verdict_of([800, 500] + List.filled(12, 200)) == :stuck
+}
+
+test "the same place allows for a little blur" {
+  expect verdict_of([400, 400, 390, 395]) == :stuck
+  expect verdict_of([400, 400, 389, 395]) == :repeating
+  expect judge(failing_at([400, 400, 399, 400]), Rules { within: 0 }) == :repeating
+  expect judge(failing_at([90_000, 90_000, 24_464, 90_000], 1 << 30), Rules {}) == :stuck
+  expect judge(failing_at([90_000, 90_000, 24_463, 90_000], 1 << 30), Rules {}) == :repeating
+}
+
+test "an open attempt hasn't failed, and clears a batch only by getting farther" {
+  var effort = failing_at([400, 400, 400])
+  _ = effort.send(Span { start: 0, end: 400 }, 1)
+  expect judge(effort, Rules {}) == :unfinished
+  _ = effort.send(Span { start: 0, end: 400 }, 1)
+  expect judge(effort, Rules {}) == :stuck
+  _ = effort.send(Span { start: 400, end: 500 }, 1)
+  expect judge(effort, Rules {}) == :slow
+  _ = effort.acknowledge(1000)
+  expect judge(effort, Rules {}) == :confirmed
+}
+
+// Each attempt sends the whole batch, so only the server's answers tell them apart.
+fn kept_in_turn(amounts: [Int]) -> Verdict {
+  var effort = Effort.new(1000)
+  for kept in amounts {
+    _ = effort.send(Span { start: 0, end: 1000 }, 1)
+    _ = effort.acknowledge(kept)
+    effort.disconnect()
+  }
+
+  judge(effort, Rules {})
+}
+
+test "what the server kept is part of the place" {
+  expect kept_in_turn([100, 200, 300, 400]) == :slow
+  expect kept_in_turn([800, 100, 200, 300]) == :repeating
+  expect kept_in_turn([300, 300, 300, 300]) == :stuck
+}
