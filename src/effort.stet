@@ -101,6 +101,9 @@ pub fn Effort.acknowledge(edit self, kept: Size) -> Size {
 
 pub fn Effort.disconnect(edit self) { @end_attempt(:disconnected) }
 
+// Ends the effort, because the client has gone on to a new version of the batch.
+pub fn Effort.abandon(edit self) { @end_attempt(:restarted) }
+
 fn Effort.has_open_attempt(self) -> Bool { @attempts.last()?.outcome == Outcome.open }
 
 fn Effort.end_attempt(edit self, failure: Outcome) {

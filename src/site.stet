@@ -1,0 +1,127 @@
+// Replays one site's log, and works out how current the site is.
+import ./effort { Effort, Total }
+import ./log { Ack, BatchNumber, Event, Send }
+
+// A line gave a batch another size, without starting it again from its first byte.
+pub data SizeChanged { batch: BatchNumber, size: Size }
+
+// What a site still has to upload. A batch that the log skips has no known size, so it adds no
+// bytes.
+pub data Backlog { batches: Int, bytes: Total }
+
+// An effort that ended because the clinic built its batch again, with another size.
+pub data Replaced { batch: BatchNumber, effort: Effort }
+
+pub type Site {
+  pub readonly first_batch: BatchNumber,
+  pub readonly newest_batch: BatchNumber? = none,
+  pub readonly efforts: Map<BatchNumber, Effort> = Map(),
+  pub readonly replaced: List<Replaced> = [],
+  pub readonly progress: Total = 0,
+  pub readonly resent: Total = 0,
+  pub readonly disconnects: Int = 0,
+  pub readonly last_progress_line: Size = 0,
+  first_unconfirmed: Int,
+  confirmed_count: Int = 0,
+  bytes_left: Total = 0,
+  on_connection: Set<BatchNumber> = Set(),  // The batches that were sent since the last disconnect.
+}
+
+// `first_batch` is the lowest number in the log. Nothing is known of the batches before it.
+pub fn Site.new(first_batch: BatchNumber) -> Site {
+  Site { first_batch, first_unconfirmed: first_batch }
+}
+
+pub fn Site.is_confirmed(self, batch: Int) -> Bool {
+  BatchNumber.of(batch) is some(number)
+    and @efforts.get(number) is some(effort)
+    and effort.is_confirmed()
+}
+
+// The last batch with no unconfirmed batch before it, or none if even the first is unconfirmed.
+pub fn Site.current_through(self) -> Int? {
+  if @first_unconfirmed == @first_batch { none } else { @first_unconfirmed - 1 }
+}
+
+pub fn Site.backlog(self) -> Backlog {
+  newest = @newest_batch else return Backlog { batches: 0, bytes: 0 }
+  Backlog { batches: newest - @first_batch + 1 - @confirmed_count, bytes: @bytes_left }
+}
+
+// The runs of numbers below the newest that the log never mentions, as their first and last.
+pub fn Site.missing_batches(self) -> List<(Int, Int)> {
+  var runs = List<(Int, Int)>(), expected: Int = @first_batch
+  for batch in @efforts.keys().sorted() {
+    if batch > expected { runs.push((expected, batch - 1)) }
+    expected = batch + 1
+  }
+
+  runs
+}
+
+pub fn Site.record(edit self, event: Event, line: Size) {
+  match event {
+    :send(send) => @send(send, line)
+    :ack(ack) => @acknowledge(ack, line)
+    :disconnect => @disconnect()
+  }
+}
+
+fn Site.send(edit self, send: Send, line: Size) {
+  @ensure_effort(send.batch, send.size, is_at_start: send.span.start == 0)
+  @resent += @efforts[send.batch].send(send.span, line)
+  @on_connection.add(send.batch)
+}
+
+fn Site.acknowledge(edit self, ack: Ack, line: Size) {
+  @ensure_effort(ack.batch, ack.size, is_at_start: ack.kept == 0 and ack.size > 0)
+
+  edit effort = @efforts[ack.batch]
+  was_confirmed = effort.is_confirmed()
+  @bytes_left += effort.kept - ack.kept
+  gained = effort.acknowledge(ack.kept)
+  @progress += gained
+  if gained > 0 { @last_progress_line = line }
+  @update_confirmed(ack.batch, was_confirmed)
+}
+
+fn Site.disconnect(edit self) {
+  for batch in @on_connection { @efforts[batch].disconnect() }
+  @on_connection = Set()
+  @disconnects += 1
+}
+
+// Begins an effort if the batch is new, or if it has been built again with another size. A changed
+// size anywhere but at the batch's start is more likely a damaged line, which mustn't confirm it.
+fn Site.ensure_effort(edit self, batch: BatchNumber, size: Size, is_at_start: Bool) {
+  require batch >= @first_batch
+
+  var was_confirmed = false
+  if @efforts.get(batch) is some(earlier) {
+    if earlier.size == size { return }
+    if not is_at_start { fail SizeChanged { batch, size: earlier.size } }
+    was_confirmed = earlier.is_confirmed()
+    @bytes_left -= earlier.size - earlier.kept
+
+    var effort = copy earlier
+    effort.abandon()
+    @replaced.push(Replaced { batch, effort })
+  }
+
+  @efforts[batch] = Effort.new(size)
+  @bytes_left += size
+  @newest_batch = max(@newest_batch else batch, batch)
+  @update_confirmed(batch, was_confirmed)
+}
+
+fn Site.update_confirmed(edit self, batch: BatchNumber, was_confirmed: Bool) {
+  if @is_confirmed(batch) == was_confirmed { return }
+
+  if was_confirmed {
+    @confirmed_count -= 1
+    @first_unconfirmed = min(@first_unconfirmed, batch)
+  } else {
+    @confirmed_count += 1
+    while @is_confirmed(@first_unconfirmed) { @first_unconfirmed += 1 }
+  }
+}

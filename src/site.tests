@@ -1,0 +1,58 @@
+fn Site.play(edit self, lines: Str) {
+  for line in lines.split(';') {
+    entry = log.parse_line(line) else panic("a test's line isn't blank")
+    @record(entry.event, 1)
+  }
+}
+
+test "a site is current only up to its first unconfirmed batch" {
+  var site = Site.new(4)
+  site.play("send 4 0-9/10; ack 5 10/10")
+  expect site.current_through() is none
+  site.play("ack 4 10/10; ack 6 3/10; ack 7 10/10")
+  expect site.current_through() == 5
+  expect site.backlog() == Backlog { batches: 1, bytes: 7 }
+  site.play("ack 6 10/10")
+  expect site.current_through() == 7
+  expect site.backlog() == Backlog { batches: 0, bytes: 0 }
+}
+
+test "a batch that the log skips is unconfirmed" {
+  var site = Site.new(1)
+  site.play("ack 9 10/10; ack 1 0/0; ack 3 10/10")
+  expect site.current_through() == 1
+  expect site.missing_batches() == [(2, 2), (4, 8)]
+  expect site.backlog() == Backlog { batches: 6, bytes: 0 }
+}
+
+test "a site falls behind again if the server loses a batch" {
+  var site = Site.new(1)
+  site.play("ack 1 10/10; ack 2 10/10; ack 3 10/10; ack 2 4/10")
+  expect site.current_through() == 1
+  expect site.backlog() == Backlog { batches: 1, bytes: 6 }
+  site.play("ack 2 10/10")
+  expect site.current_through() == 3 and site.progress == 30
+}
+
+test "a disconnect fails every batch that was being sent" {
+  var site = Site.new(1)
+  site.play("send 1 0-4/10; send 2 0-4/10; send 3 0-9/10; ack 3 10/10; disconnect; disconnect")
+  expect site.efforts.values().map(effort => effort.failures()) == [1, 1, 0]
+  expect site.disconnects == 2
+}
+
+test "a batch that's built again starts a new effort" {
+  var site = Site.new(1)
+  site.play("send 1 0-9/10; ack 1 10/10")
+  site.play(each("send 1 0-3/8", "ack 1 0/8"))
+  expect site.current_through() is none
+  expect site.backlog() == Backlog { batches: 1, bytes: 8 }
+  expect site.replaced.size == 1 and site.resent == 0
+}
+
+test "a line that was cut short can't confirm a batch" {
+  var site = Site.new(1)
+  site.play("send 1 0-99/1000")
+  expect site.play(each("ack 1 100/100", "ack 1 0/0")) fails SizeChanged { batch: 1, size: 1000 }
+  expect site.backlog() == Backlog { batches: 1, bytes: 1000 }
+}
