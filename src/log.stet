@@ -14,6 +14,14 @@ pub data Ack { batch: BatchNumber, size: Size, kept: Size } where kept <= size
 
 pub type Event = send(Send) | ack(Ack) | disconnect
 
+pub fn Event.batch(self) -> BatchNumber? {
+  match self {
+    :send(send) => send.batch
+    :ack(ack) => ack.batch
+    :disconnect => none
+  }
+}
+
 // A date only labels an event. Clinics' clocks go wrong, so the order of the lines is what counts.
 pub data Entry { date: time.Date?, event: Event }
 

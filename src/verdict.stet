@@ -3,8 +3,10 @@ import ./effort { Attempt, Effort }
 
 pub type Repeats = Size where it >= 2, "has to be at least 2"
 
+pub const default_stuck_after = 3
+
 pub data Rules {
-  stuck_after: Repeats = 3,
+  stuck_after: Repeats = default_stuck_after,
   within: Size? = none,  // How far apart two failures may be, and still be at the same place.
 }
 

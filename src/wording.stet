@@ -1,0 +1,19 @@
+// How the report writes numbers and batches.
+import ./effort { Total }
+
+pub fn number(total: Total) -> Text { "{total}".with_commas() }
+
+pub fn bytes(total: Total) -> Text {
+  if total == 1 { "1 byte" } else { "{number(total)} bytes" }
+}
+
+pub fn batch_or_none(batch: Int?) -> Text {
+  if batch is some(known) { "{known}" } else { "none" }
+}
+
+pub fn batch_run(first: Int, last: Int) -> Text {
+  if first == last { "batch {first}" } else { "batches {first} to {last}" }
+}
+
+expect bytes(1) == "1 byte"
+expect bytes(i128(1) << 70) == "1,180,591,620,717,411,303,424 bytes"
