@@ -101,8 +101,11 @@ pub fn Effort.acknowledge(edit self, kept: Size) -> Size {
 
 pub fn Effort.disconnect(edit self) { @end_attempt(:disconnected) }
 
-// Ends the effort, because the client has gone on to a new version of the batch.
-pub fn Effort.abandon(edit self) { @end_attempt(:restarted) }
+// Ends the effort, because a new version of the batch supersedes whatever the server kept of it.
+pub fn Effort.abandon(edit self) {
+  @end_attempt(:restarted)
+  @kept = 0
+}
 
 fn Effort.has_open_attempt(self) -> Bool { @attempts.last()?.outcome == Outcome.open }
 
@@ -115,6 +118,8 @@ fn Effort.end_attempt(edit self, failure: Outcome) {
 }
 
 pub fn Effort.failures(self) -> Size { @attempts.count(attempt => attempt.outcome.is_failure) }
+
+pub fn Effort.advances(self) -> Size { @attempts.count(attempt => attempt.got_farther) }
 
 pub fn Effort.sent(self) -> Total { @attempts.sum(attempt => attempt.sent) }
 

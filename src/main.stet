@@ -1,7 +1,9 @@
 // The command: reads each site's log, and prints the report.
 import cli
 import io
+import printf
 import system
+import ./details
 import ./overview
 import ./replay { Replay }
 import ./verdict { Repeats, Rules }
@@ -9,6 +11,7 @@ import ./verdict { Repeats, Rules }
 // Shows how current each clinic is, and why its uploads don't finish. Give one log for each site.
 data Options {
   logs: Logs,
+  all: Bool,  // list confirmed batches too
   // failures with no advance to call a batch stuck
   stuck_after: Repeats = verdict.default_stuck_after,
   within: Size?,  // how near failures are to be at the same place (1% of the batch, up to 65536)
@@ -41,14 +44,24 @@ fn read_log(file: cli.FileOrDash) -> Replay {
   result
 }
 
+fn render(replays: [Replay], options: Options) -> Text {
+  rules = Rules { stuck_after: options.stuck_after, within: options.within }
+  var report = overview.render(replays, rules)
+  for each in replays {
+    report += "\n== {printf.replace_control_chars(each.name)} ==\n"
+    report += details.render(each.site, rules, options.all)
+  }
+
+  report
+}
+
 fn main() -> u8 {
   options = cli.read<Options>("syncs") catch e { return cli.report(e) }
-  rules = Rules { stuck_after: options.stuck_after, within: options.within }
   replays = options.logs.map(file => read_log(file)) catch e {
     return io.report(exit_unreadable, "syncs: {e}")
   }
 
-  io.with_stdout(add => add(overview.render(replays, rules))) catch e {
+  io.with_stdout(add => add(render(replays, options))) catch e {
     return io.report(exit_output_lost, "syncs: the report is incomplete: {e}")
   }
 

@@ -79,6 +79,5 @@ pub fn judge(effort: Effort, rules: Rules) -> Verdict {
     return if reached >= rules.stuck_after { :stuck } else { :repeating }
   }
 
-  advances = effort.attempts.count(attempt => attempt.got_farther)
-  if advances >= 2 and effort.failures() > 0 { :slow } else { :unfinished }
+  if effort.advances() >= 2 and effort.failures() > 0 { :slow } else { :unfinished }
 }

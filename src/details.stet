@@ -1,0 +1,143 @@
+// A site's part of the report: where its bytes went, and what's wrong with each unconfirmed batch.
+import unicode
+import ./effort { Effort }
+import ./site { Site }
+import ./verdict { Rules }
+import ./wording { bytes, number }
+
+pub fn render(state: Site, rules: Rules, lists_all: Bool) -> Text {
+  newest = state.newest_batch else return "The log names no batches.\n"
+  var text = "The log covers {wording.batch_run(state.first_batch, newest)}"
+  text += ", with {state.disconnects.with_noun("disconnect", "disconnects")}.\n"
+  for (first, last) in state.missing_batches() {
+    text += "It never mentions {wording.batch_run(first, last)}.\n"
+  }
+
+  text += describe_totals(state)
+  listed = state.efforts.keys().filter(batch => lists_all or not state.is_confirmed(batch)).sorted()
+  if listed.is_empty() { return text }
+
+  text += "\n" + batch_table(state, listed, rules)
+  for batch in listed {
+    if state.is_confirmed(batch) { continue }
+    text += "\n" + explain(state, batch, rules).join("\n  ") + "\n"
+  }
+
+  text
+}
+
+fn describe_totals(state: Site) -> Text {
+  efforts = state.efforts.values() + state.replaced.map(each => each.effort)
+  sent = efforts.sum(effort => effort.sent())
+  kept = efforts.sum(effort => i128(effort.kept))
+  discarded = efforts.sum(effort => effort.discarded())
+  awaiting = efforts.sum(effort => i128(effort.awaiting()))
+  unlogged = efforts.sum(effort => effort.unlogged)
+
+  var text = "Bytes sent: {number(sent)} ({number(state.resent)} resent)"
+  if unlogged > 0 { text += ", and {number(unlogged)} that the log doesn't show" }
+  text += ". Kept: {number(kept)}. Discarded: {number(discarded)}."
+  if awaiting > 0 { text += " Awaiting an answer: {number(awaiting)}." }
+  text + "\n"
+}
+
+fn batch_table(state: Site, batches: [Size], rules: Rules) -> Text {
+  var rows: List<List<Text>> = [
+    ["Batch", "Size", "Kept", "Sent", "Resent", "Discarded", "Attempts", "Verdict"],
+  ]
+
+  for batch in batches {
+    effort = state.efforts[batch]
+    rows.push([
+      "{batch}",
+      number(effort.size),
+      number(effort.kept),
+      number(effort.sent()),
+      number(effort.resent()),
+      number(effort.discarded()),
+      number(effort.attempts.size),
+      verdict.judge(effort, rules).label,
+    ])
+  }
+
+  unicode.format_table(rows, List.filled(7, unicode.Align.right))
+}
+
+// Gives the evidence for a batch's verdict, a sentence to a line.
+pub fn explain(state: Site, batch: Size, rules: Rules) -> List<Text> {
+  effort = state.efforts[batch]
+  var lines = match verdict.judge(effort, rules) {
+    :confirmed => ["Batch {batch} is confirmed."]
+    :unfinished => ["Batch {batch} is unfinished, and it's too early to say why."]
+    :slow => explain_slow(batch, effort)
+    :repeating => explain_repeating(batch, effort, rules)
+    :stuck => explain_stuck(batch, effort, rules, state.last_progress_line)
+  }
+
+  if effort.forgotten > 0 {
+    lines.push("The server dropped at least {bytes(effort.forgotten)} that it had acknowledged.")
+  }
+
+  lines
+}
+
+fn explain_slow(batch: Size, effort: Effort) -> List<Text> {
+  var lines: List<Text> = [
+    "Batch {batch} is slow, as on a weak link.",
+    "{effort.advances()} of its {effort.attempts.size} attempts got farther than any before.",
+  ]
+
+  stalled = verdict.stalls(effort.attempts).size
+  if stalled > 0 {
+    lines.push("Since then, {stalled} failed without getting farther.")
+  }
+
+  lines
+}
+
+fn explain_repeating(batch: Size, effort: Effort, rules: Rules) -> List<Text> {
+  recent = verdict.recent_stalls(effort.attempts, rules)
+  sent = describe_spread(recent.map(attempt => attempt.sent_to))
+  kept = describe_spread(recent.map(attempt => attempt.kept))
+  [
+    "Batch {batch} is getting nowhere, but fails at different places, as on a weak link.",
+    describe_stalls(effort),
+    "The last {recent.size} broke off at byte {sent}, with {kept} kept.",
+  ]
+}
+
+fn explain_stuck(
+  batch: Size,
+  effort: Effort,
+  rules: Rules,
+  last_progress_line: Size,
+) -> List<Text> {
+  recent = verdict.recent_stalls(effort.attempts, rules)
+  place = verdict.farthest_place(recent)
+  reached = verdict.count_reaching(recent, place, rules.tolerance(effort.size))
+
+  // This batch has made no progress since its stalls began, so any later progress is another's.
+  evidence = if last_progress_line > recent[0].line {
+    "Other batches made progress meanwhile, so suspect this batch and not the link."
+  } else {
+    "No other batch made progress meanwhile, so a link that's down could look the same."
+  }
+
+  [
+    "Batch {batch} is stuck at byte {number(place.sent_to)}, with {number(place.kept)} kept.",
+    describe_stalls(effort),
+    "{reached} of the last {recent.size} broke off there, and none got past it.",
+    evidence,
+  ]
+}
+
+fn describe_stalls(effort: Effort) -> Text {
+  stalls = verdict.stalls(effort.attempts)
+  "Since line {stalls[0].line}, {stalls.size} attempts have failed without getting any farther."
+}
+
+fn describe_spread(positions: [Size]) -> Text {
+  low = positions.min() else panic("a repeating batch has stalls")
+  high = positions.max() else panic("a repeating batch has stalls")
+  if low == high { number(low) } else { "{number(low)} to {number(high)}" }
+}

@@ -1,0 +1,61 @@
+import ./helpers { replay_of }
+
+fn explanation(lines: Str) -> List<Text> { explain(replay_of(lines).site, 1, Rules {}) }
+
+test "the totals add up, and only unconfirmed batches are listed" {
+  state = replay_of(
+    "ack 1 900/900; send 3 0-1999/5000; ack 3 1500/5000; disconnect; " + "send 3 1500-2499/5000"
+  ).site
+
+  expect render(state, Rules {}, false) == """
+    The log covers batches 1 to 3, with 1 disconnect.
+    It never mentions batch 2.
+    Bytes sent: 3,000 (500 resent), and 900 that the log doesn't show. Kept: 2,400. Discarded: 500. Awaiting an answer: 1,000.
+
+    Batch   Size   Kept   Sent  Resent  Discarded  Attempts  Verdict
+        3  5,000  1,500  3,000     500        500         2  weak link, slow
+
+    Batch 3 is slow, as on a weak link.
+      2 of its 2 attempts got farther than any before.
+
+    """
+
+  expect render(state, Rules {}, true)
+    .contains("    1    900    900      0       0          0         0  confirmed\n")
+}
+
+test "all of a batch's old version is discarded" {
+  state = replay_of("send 1 0-9/20; ack 1 6/20; send 1 0-7/8; ack 1 8/8").site
+  expect describe_totals(state) == "Bytes sent: 18 (0 resent). Kept: 8. Discarded: 10.\n"
+}
+
+test "a stuck batch says where, and whether the link carried anything else" {
+  failures = "ack 2 5/5; send 1 0-49/90; ack 1 40/90; disconnect;"
+    + "send 1 40-49/90; disconnect;".repeat(3)
+    + "send 1 40-44/90; disconnect;"
+
+  expect explanation(failures) == [
+    "Batch 1 is stuck at byte 50, with 40 kept.",
+    "Since line 5, 4 attempts have failed without getting any farther.",
+    "3 of the last 4 broke off there, and none got past it.",
+    "No other batch made progress meanwhile, so a link that's down could look the same.",
+  ]
+
+  expect explanation(failures + "ack 2 5/5")[3].starts_with("No other batch")
+  expect explanation(failures + "ack 3 5/5")[3].starts_with("Other batches made progress")
+}
+
+test "a repeating batch says where it failed, and what the server dropped" {
+  retries = [29, 9, 19].map(last => "ack 1 0/90; send 1 0-{last}/90; disconnect;").join("")
+  expect explanation("send 1 0-49/90; ack 1 40/90; disconnect;" + retries) == [
+    "Batch 1 is getting nowhere, but fails at different places, as on a weak link.",
+    "Since line 5, 3 attempts have failed without getting any farther.",
+    "The last 3 broke off at byte 10 to 30, with 0 kept.",
+    "The server dropped at least 40 bytes that it had acknowledged.",
+  ]
+}
+
+test "one failure isn't enough to go on" {
+  expect explanation("send 1 0-9/90; disconnect")
+    == ["Batch 1 is unfinished, and it's too early to say why."]
+}
