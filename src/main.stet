@@ -11,7 +11,7 @@ import ./verdict { Repeats, Rules }
 // Shows how current each clinic is, and why its uploads don't finish. Give one log for each site.
 data Options {
   logs: Logs,
-  all: Bool,  // list confirmed batches too
+  all: Bool,  // list confirmed batches too, and the whole history
   // failures with no advance to call a batch stuck
   stuck_after: Repeats = verdict.default_stuck_after,
   within: Size?,  // how near failures are to be at the same place (1% of the batch, up to 65536)
@@ -50,6 +50,7 @@ fn render(replays: [Replay], options: Options) -> Text {
   for each in replays {
     report += "\n== {printf.replace_control_chars(each.name)} ==\n"
     report += details.render(each.site, rules, options.all)
+    report += each.history.render(options.all)
   }
 
   report

@@ -6,7 +6,7 @@ const stuck_log = "ack 1 10/10\n" + "send 2 0-49/90\ndisconnect\n".repeat(4) + "
 fn with_tool(scene: fn()) {
   files = [
     ("stuck.log", stuck_log[..]),
-    ("fine.log", "ack 8 10/10\r\nack 7 10/10\r\n"),
+    ("fine.log", "2027-01-04 ack 8 10/10\r\nack 7 10/10\r\n"),
     ("gap.log", "ack 1 10/10\nsend 4 0-4/10\n"),
     ("empty.log", ""),
   ]
@@ -16,11 +16,11 @@ fn with_tool(scene: fn()) {
 
 test "the overview has a row for each site" with scenarios {
   expected = """
-    Site   Current through  Newest  Backlog    Status
-    stuck                1       3  1 batch    batch 2: STUCK
-    fine                 8       8  0 batches  up to date
-    gap                  1       4  3 batches  batches 2 to 3: not in the log
-    empty             none    none  0 batches  no batches in the log
+    Site   Current through  Newest  Backlog    Last heard  Status
+    stuck                1       3  1 batch    unknown     batch 2: STUCK
+    fine                 8       8  0 batches  2027-01-04  all confirmed
+    gap                  1       4  3 batches  unknown     batches 2 to 3: not in the log
+    empty             none    none  0 batches  unknown     no batches in the log
 
     """
 
@@ -44,7 +44,7 @@ test "each line that can't be used is reported, and the rest are still read" wit
   with_tool(() => {
     result = run_command("-", input: "send 1 0-9/100\nack 1 10/10\n\nsen\nack 1 100/100")
     expect result.exit_code == 1
-    expect result.stdout.contains("up to date (2 lines skipped)")
+    expect result.stdout.contains("all confirmed (2 lines skipped)")
     expect result.stderr.lines() == [
       "syncs: -:2: skipped: batch 1 had a size of 100 until this line",
       "syncs: -:4: skipped: expected send, ack or disconnect",

@@ -6,7 +6,9 @@ import ./verdict { Rules, Verdict }
 import ./wording
 
 pub fn render(replays: [Replay], rules: Rules) -> Text {
-  var rows: List<List<Text>> = [["Site", "Current through", "Newest", "Backlog", "Status"]]
+  var rows: List<List<Text>> = [
+    ["Site", "Current through", "Newest", "Backlog", "Last heard", "Status"],
+  ]
   for each in replays {
     var status = describe_status(each.site, rules)
     if not each.skipped.is_empty() {
@@ -18,11 +20,12 @@ pub fn render(replays: [Replay], rules: Rules) -> Text {
       wording.batch_or_none(each.site.current_through()),
       wording.batch_or_none(each.site.newest_batch),
       each.site.backlog().batches.with_noun("batch", "batches"),
+      each.history.last_date().map(date => "{date}") else "unknown",
       status,
     ])
   }
 
-  unicode.format_table(rows, [:left, :right, :right, :left, :left])
+  unicode.format_table(rows, [:left, :right, :right])
 }
 
 // Names the batch that most needs attention, and of those the earliest.
@@ -36,5 +39,5 @@ fn describe_status(state: Site, rules: Rules) -> Text {
     return "{wording.batch_run(first, last)}: not in the log"
   }
 
-  if worst is :confirmed { "up to date" } else { "batch {batch}: {worst.label}" }
+  if worst is :confirmed { "all confirmed" } else { "batch {batch}: {worst.label}" }
 }

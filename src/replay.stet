@@ -1,10 +1,11 @@
 // Turns the lines of one site's log into all that's known about that site.
+import ./history { History }
 import ./log { BatchNumber, Entry }
 import ./site { Site }
 
 pub data SkippedLine { line: Size, reason: Text }
 
-pub data Replay { name: Text, site: Site, skipped: List<SkippedLine> }
+pub data Replay { name: Text, site: Site, history: History, skipped: List<SkippedLine> }
 
 // Gathers a log's entries. They can't be replayed as they come, because whether a site was current
 // depends on the lowest batch number in the whole log.
@@ -27,16 +28,19 @@ pub fn Reader.add_line(edit self, line: [u8]) {
 
 pub fn Reader.replay(self, name: Str) -> Replay {
   // A log that names no batch has no first one, and any number will do.
-  var state = Site.new(@lowest_batch() else 0), skipped = copy @skipped
+  var state = Site.new(@lowest_batch() else 0), periods = History.new(), skipped = copy @skipped
   for (line, entry) in @entries {
     state.record(entry.event, line) catch changed {
       reason = "batch {changed.batch} had a size of {changed.size} until this line"
       skipped.push(SkippedLine { line, reason })
+      continue
     }
+
+    periods.record(entry, line, state)
   }
 
   skipped.sort_by(each => each.line)
-  Replay { name, site: state, skipped }
+  Replay { name, site: state, history: periods, skipped }
 }
 
 fn Reader.lowest_batch(self) -> BatchNumber? {

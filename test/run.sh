@@ -20,7 +20,7 @@ expect_text() {
 
 printf 'send 1 0-9/10\nack 1 10/10\n' > clinic.log
 expect_exit 0 "$PROGRAM" clinic.log
-expect_text out 'up to date'
+expect_text out 'all confirmed'
 
 echo 'ack 2' >> clinic.log
 expect_exit 1 "$PROGRAM" clinic.log

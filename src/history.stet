@@ -1,0 +1,95 @@
+// A site's backlog over time. A period is a day, or a connection while the log has given no date.
+import time
+import unicode
+import ./effort { Total }
+import ./log { Entry }
+import ./site { Backlog, Site }
+import ./wording { number }
+
+const recent_period_count = 14
+const bar_width = 20
+
+// How a site stood at the end of a period. The totals are from the start of the log.
+data Period {
+  date: time.Date?,
+  first_line: Size,
+  last_line: Size,
+  current_through: Int?,
+  backlog: Backlog,
+  progress: Total,
+  resent: Total,
+  disconnects: Int,
+}
+
+pub type History { periods: List<Period> = [], is_disconnected: Bool = false }
+
+pub fn History.new() -> History { History {} }
+
+// Takes an entry, and the site as that entry left it. A line with no date has the one before's.
+pub fn History.record(edit self, entry: Entry, line: Size, state: Site) {
+  date = entry.date else @last_date()
+  var first_line = line
+  if @periods.last() is some(last)
+      and last.date == date
+      and (date is not none or not @is_disconnected) {
+    first_line = last.first_line
+    _ = @periods.pop()
+  }
+
+  @periods.push(Period {
+    date,
+    first_line,
+    last_line: line,
+    current_through: state.current_through(),
+    backlog: state.backlog(),
+    progress: state.progress,
+    resent: state.resent,
+    disconnects: state.disconnects,
+  })
+
+  @is_disconnected = entry.event is :disconnect
+}
+
+pub fn History.last_date(self) -> time.Date? { @periods.last()?.date }
+
+pub fn History.render(self, lists_all: Bool) -> Text {
+  start = if lists_all { 0 } else { max(@periods.size - recent_period_count, 0) }
+  largest = @periods[start..].map(period => period.backlog.batches).max() else return ""
+  var rows: List<List<Text>> = [
+    ["When", "Current through", "Progress", "Resent", "Disconnects", "Bytes left", "Backlog"],
+  ]
+
+  for at in start..@periods.size {
+    period = @periods[at]
+    before = @periods.get(at - 1)
+    rows.push([
+      period.label(),
+      wording.batch_or_none(period.current_through),
+      number(period.progress - (before?.progress else 0)),
+      number(period.resent - (before?.resent else 0)),
+      number(period.disconnects - (before?.disconnects else 0)),
+      number(period.backlog.bytes),
+      number(period.backlog.batches),
+      bar(period.backlog.batches, largest),
+    ])
+  }
+
+  title = if start == 0 {
+    "Backlog history"
+  } else {
+    "Backlog history (the last {recent_period_count} of {@periods.size} rows, and --all has the rest)"
+  }
+
+  "\n{title}\n"
+    + unicode.format_table(rows, [:left, :right, :right, :right, :right, :right, :right])
+}
+
+fn Period.label(self) -> Text {
+  if @date is some(date) { return "{date}" }
+  if @first_line == @last_line { "line {@first_line}" } else { "lines {@first_line}-{@last_line}" }
+}
+
+// Draws a mark for each batch, or scales them down if the largest backlog wouldn't fit.
+fn bar(batches: Int, largest: Int) -> Text {
+  "#".repeat((batches * bar_width).ceil_div(max(largest, bar_width)))
+}
