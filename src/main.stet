@@ -3,6 +3,7 @@ import cli
 import io
 import printf
 import system
+import ./attempts
 import ./details
 import ./overview
 import ./replay { Replay }
@@ -11,7 +12,8 @@ import ./verdict { Repeats, Rules }
 // Shows how current each clinic is, and why its uploads don't finish. Give one log for each site.
 data Options {
   logs: Logs,
-  all: Bool,  // list confirmed batches too, and the whole history
+  all: Bool,     // list confirmed batches too, and the whole history
+  batch: Size?,  // list each attempt at this batch, in place of a site's details
   // failures with no advance to call a batch stuck
   stuck_after: Repeats = verdict.default_stuck_after,
   within: Size?,  // how near failures are to be at the same place (1% of the batch, up to 65536)
@@ -20,7 +22,7 @@ data Options {
 type Logs = List<cli.FileOrDash> where it.size > 0
 
 Options is cli.Cli {
-  logs as "LOG", stuck_after as "--stuck-after N", within as "--within BYTES"
+  logs as "LOG", batch as "--batch N", stuck_after as "--stuck-after N", within as "--within BYTES"
 }
 
 const exit_lines_skipped = 1
@@ -49,8 +51,11 @@ fn render(replays: [Replay], options: Options) -> Text {
   var report = overview.render(replays, rules)
   for each in replays {
     report += "\n== {printf.replace_control_chars(each.name)} ==\n"
-    report += details.render(each.site, rules, options.all)
-    report += each.history.render(options.all)
+    report += if options.batch is some(batch) {
+      attempts.render(each.site, batch, rules)
+    } else {
+      details.render(each.site, rules, options.all) + each.history.render(options.all)
+    }
   }
 
   report

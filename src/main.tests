@@ -40,6 +40,14 @@ test "options change what counts as stuck" with scenarios {
   })
 }
 
+test "options choose what's listed" with scenarios {
+  with_tool(() => {
+    expect not run_command("fine.log").stdout.contains("Verdict")
+    expect run_command("--all fine.log").stdout.contains("Verdict")
+    expect run_command("--batch 2 stuck.log").stdout.count("disconnected") == 4
+  })
+}
+
 test "each line that can't be used is reported, and the rest are still read" with scenarios {
   with_tool(() => {
     result = run_command("-", input: "send 1 0-9/100\nack 1 10/10\n\nsen\nack 1 100/100")

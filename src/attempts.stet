@@ -1,0 +1,41 @@
+// The report on a single batch, which has a row for each attempt.
+import unicode
+import ./details
+import ./effort { Effort }
+import ./log { BatchNumber }
+import ./site { Site }
+import ./verdict { Rules }
+import ./wording { bytes, number }
+
+pub fn render(state: Site, batch: BatchNumber, rules: Rules) -> Text {
+  latest = state.efforts.get(batch) else return "The log never mentions batch {batch}.\n"
+  var text = ""
+  for earlier in state.replaced {
+    if earlier.batch != batch { continue }
+    text += "An earlier version of batch {batch} had {bytes(earlier.effort.size)}.\n"
+    text += attempt_table(earlier.effort) + "\n"
+  }
+
+  text += "Batch {batch} has {bytes(latest.size)}.\n" + attempt_table(latest)
+  text + "\n" + details.explain(state, batch, rules).join("\n  ") + "\n"
+}
+
+fn attempt_table(effort: Effort) -> Text {
+  if effort.attempts.is_empty() { return "The log shows no attempt to send it.\n" }
+
+  var rows: List<List<Text>> = [["Line", "From", "To", "Sent", "Resent", "Kept", "Farther", "End"]]
+  for attempt in effort.attempts {
+    rows.push([
+      "{attempt.line}",
+      number(attempt.sent_from),
+      number(attempt.sent_to),
+      number(attempt.sent),
+      number(attempt.resent),
+      number(attempt.kept),
+      if attempt.got_farther { "yes" } else { "no" },
+      attempt.outcome.description,
+    ])
+  }
+
+  unicode.format_table(rows, List.filled(6, unicode.Align.right))
+}
