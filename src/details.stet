@@ -71,7 +71,7 @@ pub fn explain(state: Site, batch: Size, rules: Rules) -> List<Text> {
     :unfinished => ["Batch {batch} is unfinished, and it's too early to say why."]
     :slow => explain_slow(batch, effort)
     :repeating => explain_repeating(batch, effort, rules)
-    :stuck => explain_stuck(batch, effort, rules, state.last_progress_line)
+    :stuck => explain_stuck(state, batch, effort, rules)
   }
 
   if effort.forgotten > 0 {
@@ -106,18 +106,14 @@ fn explain_repeating(batch: Size, effort: Effort, rules: Rules) -> List<Text> {
   ]
 }
 
-fn explain_stuck(
-  batch: Size,
-  effort: Effort,
-  rules: Rules,
-  last_progress_line: Size,
-) -> List<Text> {
+fn explain_stuck(state: Site, batch: Size, effort: Effort, rules: Rules) -> List<Text> {
   recent = verdict.recent_stalls(effort.attempts, rules)
   place = verdict.farthest_place(recent)
   reached = verdict.count_reaching(recent, place, rules.tolerance(effort.size))
 
-  // This batch has made no progress since its stalls began, so any later progress is another's.
-  evidence = if last_progress_line > recent[0].line {
+  // Any progress between this batch's stalls is another's. Progress after them is no evidence,
+  // since the link may only just have come back.
+  evidence = if state.has_progress_between(recent[0].line, recent[recent.size - 1].line) {
     "Other batches made progress meanwhile, so suspect this batch and not the link."
   } else {
     "No other batch made progress meanwhile, so a link that's down could look the same."

@@ -41,8 +41,10 @@ test "a stuck batch says where, and whether the link carried anything else" {
     "No other batch made progress meanwhile, so a link that's down could look the same.",
   ]
 
-  expect explanation(failures + "ack 2 5/5")[3].starts_with("No other batch")
-  expect explanation(failures + "ack 3 5/5")[3].starts_with("Other batches made progress")
+  retry = "send 1 40-49/90; disconnect"
+  expect explanation(failures + "ack 2 5/5;" + retry)[3].starts_with("No other batch")
+  expect explanation(failures + "ack 3 5/5")[3].starts_with("No other batch")
+  expect explanation(failures + "ack 3 5/5;" + retry)[3].starts_with("Other batches made progress")
 }
 
 test "a repeating batch says where it failed, and what the server dropped" {

@@ -20,7 +20,7 @@ pub type Site {
   pub readonly progress: Total = 0,
   pub readonly resent: Total = 0,
   pub readonly disconnects: Int = 0,
-  pub readonly last_progress_line: Size = 0,
+  progress_lines: List<Size> = [],  // The lines on which any batch made progress, in order.
   first_unconfirmed: Int,
   confirmed_count: Int = 0,
   bytes_left: Total = 0,
@@ -59,6 +59,11 @@ pub fn Site.missing_batches(self) -> List<(Int, Int)> {
   runs
 }
 
+pub fn Site.has_progress_between(self, after_line: Size, before_line: Size) -> Bool {
+  next = @progress_lines.partition_point(line => line <= after_line)
+  next < @progress_lines.size and @progress_lines[next] < before_line
+}
+
 pub fn Site.record(edit self, event: Event, line: Size) {
   match event {
     :send(send) => @send(send, line)
@@ -81,7 +86,7 @@ fn Site.acknowledge(edit self, ack: Ack, line: Size) {
   @bytes_left += effort.kept - ack.kept
   gained = effort.acknowledge(ack.kept)
   @progress += gained
-  if gained > 0 { @last_progress_line = line }
+  if gained > 0 { @progress_lines.push(line) }
   @update_confirmed(ack.batch, was_confirmed)
 }
 
