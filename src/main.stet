@@ -14,9 +14,9 @@ data Options {
   logs: Logs,
   all: Bool,     // list confirmed batches too, and the whole history
   batch: Size?,  // list each attempt at this batch, in place of a site's details
-  // failures with no advance to call a batch stuck
+  // how many failures with no advance make a batch stuck
   stuck_after: Repeats = verdict.default_stuck_after,
-  within: Size?,  // how near failures are to be at the same place (1% of the batch, up to 65536)
+  within: Size?,  // how far apart the same place may be, by default 1% of a batch up to 65536
 }
 
 type Logs = List<cli.FileOrDash> where it.size > 0

@@ -1,7 +1,7 @@
 // Tells a weak link from a batch that always fails at the same place.
 import ./effort { Attempt, Effort }
 
-pub type Repeats = Size where it >= 2, "has to be at least 2"
+pub type Repeats = Int where it >= 2
 
 pub const default_stuck_after = 3
 
@@ -47,7 +47,8 @@ fn is_stall(attempt: Attempt) -> Bool { attempt.outcome.is_failure and not attem
 
 pub fn recent_stalls(attempts: [Attempt], rules: Rules) -> [Attempt] {
   run = stalls(attempts)
-  run[max(run.size - window_factor * rules.stuck_after, 0)..]
+  if run.size / window_factor < rules.stuck_after { return run }
+  run[run.size - window_factor * rules.stuck_after..]
 }
 
 // The place that none of these attempts got past.

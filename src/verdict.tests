@@ -17,7 +17,8 @@ test "it takes three attempts that get no farther to be stuck" {
   expect verdict_of([400, 400, 400]) == :unfinished
   expect verdict_of([400, 400, 400, 400]) == :stuck
   expect judge(failing_at([400, 400, 400]), Rules { stuck_after: 2 }) == :stuck
-  expect judge(failing_at([400, 400, 400, 400]), Rules { stuck_after: 4 }) == :unfinished
+  expect judge(failing_at([400, 400, 400, 400]), Rules { stuck_after: each(4, Int.max_value()) })
+    == :unfinished
 }
 
 test "getting farther by a single byte is slow, however often it fails" {
