@@ -63,6 +63,15 @@ test "bytes that the server had before the log began count as sent before" {
   expect not effort.attempts[0].got_farther
 }
 
+test "a duplicate on its way awaits an answer once the server has dropped its own copy" {
+  var effort = Effort.new(100)
+  _ = effort.acknowledge(60)
+  effort.send_bytes(0, 10)
+  expect (effort.awaiting(), effort.discarded()) == (0, 10)
+  _ = effort.acknowledge(0)
+  expect (effort.awaiting(), effort.discarded()) == (10, 60)
+}
+
 test "resending a confirmed batch doesn't fail, but the server can take a confirmation back" {
   var effort = Effort.new(100)
   _ = effort.acknowledge(100)
