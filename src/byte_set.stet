@@ -40,11 +40,14 @@ pub fn ByteSet.count_between(self, start: Size, end: Size) -> Size {
   require start <= end
 
   claim result == @members_between(start, end)
+  claim (result == end - start) == every byte in start..end { @has(byte) }
 
   first = @spans.partition_point(span => span.end <= start)
   var count = 0, counted_to = start
   for at in first..@spans.size {
     invariant start <= counted_to <= end and count == @members_between(start, counted_to)
+    invariant count <= counted_to - start
+    invariant (count == counted_to - start) == every byte in start..counted_to { @has(byte) }
     invariant every earlier in 0..at { min(@spans[earlier].end, end) <= counted_to }
     invariant at == @spans.size or counted_to <= max(@spans[at].start, start)
 

@@ -7,7 +7,7 @@ import ./wording { bytes, number }
 
 pub fn render(state: Site, rules: Rules, lists_all: Bool) -> Text {
   newest = state.newest_batch else return "The log names no batches.\n"
-  var text = "The log covers {wording.batch_run(state.first_batch, newest)}"
+  var text = "The log covers {wording.batch_run(state.first_batch(), newest)}"
   text += ", with {state.disconnects.with_noun("disconnect", "disconnects")}.\n"
   for (first, last) in state.missing_batches() {
     text += "It never mentions {wording.batch_run(first, last)}.\n"

@@ -31,7 +31,7 @@ pub type Effort {
   pub readonly forgotten: Total = 0,  // Bytes that the server acknowledged, and later didn't have.
   pub readonly unlogged: Total = 0,   // Bytes that the server acknowledged with no send in the log.
   pub readonly attempts: List<Attempt> = [],
-  ever_sent: ByteSet = ByteSet.new(),
+  pub readonly ever_sent: ByteSet = ByteSet.new(),
   in_flight: ByteSet = ByteSet.new(),  // What the open attempt has sent, if there is one.
 }
   claim @kept <= @progress <= @size
@@ -43,6 +43,21 @@ pub fn Effort.is_confirmed(self) -> Bool { @kept == @size }
 // Records a send, and returns how many of its bytes had been sent before.
 pub fn Effort.send(edit self, span: Span, line: Size) -> Size {
   require span.end <= @size
+
+  // Sending is never progress, and confirms nothing.
+  claim @progress == old @progress and @kept == old @kept and @size == old @size
+  claim result == (old @ever_sent).members_between(span.start, span.end)
+  claim every byte: Int {
+    @ever_sent.has(byte) == ((old @ever_sent).has(byte) or span.start <= byte < span.end)
+  }
+
+  // An attempt gets farther just when it sends a byte that was never sent before.
+  claim @advances() >= (old self).advances()
+  claim if every byte in span.start..span.end { (old @ever_sent).has(byte) } {
+    @advances() == (old self).advances()
+  } else {
+    @attempts.last() is some(last) and last.got_farther
+  }
 
   // A client that goes back over its own bytes has given up on that attempt, even if no disconnect
   // was logged, as after a power cut.
@@ -73,6 +88,13 @@ pub fn Effort.send(edit self, span: Span, line: Size) -> Size {
 pub fn Effort.acknowledge(edit self, kept: Size) -> Size {
   require kept <= @size
 
+  claim @kept == kept and @size == old @size
+
+  // A byte is progress only the first time that the server has it.
+  claim @progress == max(old @progress, kept) and result == @progress - old @progress
+  claim if kept <= old @progress { @advances() == (old self).advances() }
+  claim if kept > old @progress and @attempts.last() is some(last) { last.got_farther }
+
   gained = max(kept - @progress, 0)
   if kept < @kept { @forgotten += @kept - kept }
   @kept = kept
@@ -99,7 +121,12 @@ pub fn Effort.acknowledge(edit self, kept: Size) -> Size {
   gained
 }
 
-pub fn Effort.disconnect(edit self) { @end_attempt(:disconnected) }
+pub fn Effort.disconnect(edit self) {
+  claim @progress == old @progress and @kept == old @kept and @size == old @size
+  claim @advances() == (old self).advances() and not @has_open_attempt()
+
+  @end_attempt(:disconnected)
+}
 
 // Ends the effort, because a new version of the batch supersedes whatever the server kept of it.
 pub fn Effort.abandon(edit self) {

@@ -1,4 +1,5 @@
 // Replays one site's log, and works out how current the site is.
+import ./confirmations { Confirmations }
 import ./effort { Effort, Total }
 import ./log { Ack, BatchNumber, Event, Send }
 
@@ -13,7 +14,6 @@ pub data Backlog { batches: Int, bytes: Total }
 pub data Replaced { batch: BatchNumber, effort: Effort }
 
 pub type Site {
-  pub readonly first_batch: BatchNumber,
   pub readonly newest_batch: BatchNumber? = none,
   pub readonly efforts: Map<BatchNumber, Effort> = Map(),
   pub readonly replaced: List<Replaced> = [],
@@ -21,36 +21,49 @@ pub type Site {
   pub readonly resent: Total = 0,
   pub readonly disconnects: Int = 0,
   progress_lines: List<Size> = [],  // The lines on which any batch made progress, in order.
-  first_unconfirmed: Int,
-  confirmed_count: Int = 0,
+  confirmed: Confirmations,
   bytes_left: Total = 0,
   on_connection: Set<BatchNumber> = Set(),  // The batches that were sent since the last disconnect.
+}
+  claim every batch: Int {
+    @confirmed.batches.has(batch) == is_kept_whole(@efforts, batch)
+  }
+  claim @bytes_left == @efforts.values().sum(effort => effort.size - effort.kept)
+
+// The server's latest word on this batch is that it has all of it.
+pub spec fn is_kept_whole(efforts: Map<BatchNumber, Effort>, batch: Int) -> Bool {
+  BatchNumber.of(batch) is some(number)
+    and efforts.get(number) is some(effort)
+    and effort.kept == effort.size
 }
 
 // `first_batch` is the lowest number in the log. Nothing is known of the batches before it.
 pub fn Site.new(first_batch: BatchNumber) -> Site {
-  Site { first_batch, first_unconfirmed: first_batch }
+  Site { confirmed: Confirmations.new(first_batch) }
 }
 
-pub fn Site.is_confirmed(self, batch: Int) -> Bool {
-  BatchNumber.of(batch) is some(number)
-    and @efforts.get(number) is some(effort)
-    and effort.is_confirmed()
-}
+pub fn Site.first_batch(self) -> BatchNumber { @confirmed.first_batch }
+
+pub fn Site.is_confirmed(self, batch: Int) -> Bool { @confirmed.batches.has(batch) }
 
 // The last batch with no unconfirmed batch before it, or none if even the first is unconfirmed.
 pub fn Site.current_through(self) -> Int? {
-  if @first_unconfirmed == @first_batch { none } else { @first_unconfirmed - 1 }
+  spec last = result else (@first_batch() - 1)
+  claim every batch in @first_batch()..=last { is_kept_whole(@efforts, batch) }
+  claim not is_kept_whole(@efforts, last + 1)
+  claim if result is some(batch) { batch >= @first_batch() }
+
+  if @confirmed.first_gap == @first_batch() { none } else { @confirmed.first_gap - 1 }
 }
 
 pub fn Site.backlog(self) -> Backlog {
   newest = @newest_batch else return Backlog { batches: 0, bytes: 0 }
-  Backlog { batches: newest - @first_batch + 1 - @confirmed_count, bytes: @bytes_left }
+  Backlog { batches: newest - @first_batch() + 1 - @confirmed.batches.size, bytes: @bytes_left }
 }
 
 // The runs of numbers below the newest that the log never mentions, as their first and last.
 pub fn Site.missing_batches(self) -> List<(Int, Int)> {
-  var runs = List<(Int, Int)>(), expected: Int = @first_batch
+  var runs = List<(Int, Int)>(), expected: Int = @first_batch()
   for batch in @efforts.keys().sorted() {
     if batch > expected { runs.push((expected, batch - 1)) }
     expected = batch + 1
@@ -82,12 +95,11 @@ fn Site.acknowledge(edit self, ack: Ack, line: Size) {
   @ensure_effort(ack.batch, ack.size, is_at_start: ack.kept == 0 and ack.size > 0)
 
   edit effort = @efforts[ack.batch]
-  was_confirmed = effort.is_confirmed()
   @bytes_left += effort.kept - ack.kept
   gained = effort.acknowledge(ack.kept)
   @progress += gained
   if gained > 0 { @progress_lines.push(line) }
-  @update_confirmed(ack.batch, was_confirmed)
+  @confirmed.mark(ack.batch, effort.is_confirmed())
 }
 
 fn Site.disconnect(edit self) {
@@ -99,13 +111,11 @@ fn Site.disconnect(edit self) {
 // Begins an effort if the batch is new, or if it has been built again with another size. A changed
 // size anywhere but at the batch's start is more likely a damaged line, which mustn't confirm it.
 fn Site.ensure_effort(edit self, batch: BatchNumber, size: Size, is_at_start: Bool) {
-  require batch >= @first_batch
+  require batch >= @first_batch()
 
-  var was_confirmed = false
   if @efforts.get(batch) is some(earlier) {
     if earlier.size == size { return }
     if not is_at_start { fail SizeChanged { batch, size: earlier.size } }
-    was_confirmed = earlier.is_confirmed()
     @bytes_left -= earlier.size - earlier.kept
 
     var effort = copy earlier
@@ -116,17 +126,5 @@ fn Site.ensure_effort(edit self, batch: BatchNumber, size: Size, is_at_start: Bo
   @efforts[batch] = Effort.new(size)
   @bytes_left += size
   @newest_batch = max(@newest_batch else batch, batch)
-  @update_confirmed(batch, was_confirmed)
-}
-
-fn Site.update_confirmed(edit self, batch: BatchNumber, was_confirmed: Bool) {
-  if @is_confirmed(batch) == was_confirmed { return }
-
-  if was_confirmed {
-    @confirmed_count -= 1
-    @first_unconfirmed = min(@first_unconfirmed, batch)
-  } else {
-    @confirmed_count += 1
-    while @is_confirmed(@first_unconfirmed) { @first_unconfirmed += 1 }
-  }
+  @confirmed.mark(batch, @efforts[batch].is_confirmed())
 }

@@ -53,6 +53,13 @@ pub fn recent_stalls(attempts: [Attempt], rules: Rules) -> [Attempt] {
 
 // The place that none of these attempts got past.
 pub fn farthest_place(attempts: [Attempt]) -> Place {
+  claim every attempt in attempts {
+    attempt.sent_to <= result.sent_to and attempt.kept <= result.kept
+  }
+
+  claim result.sent_to == 0 or any attempt in attempts { attempt.sent_to == result.sent_to }
+  claim result.kept == 0 or any attempt in attempts { attempt.kept == result.kept }
+
   var place = Place { sent_to: 0, kept: 0 }
   for attempt in attempts {
     place.sent_to = max(place.sent_to, attempt.sent_to)
@@ -69,14 +76,56 @@ pub fn count_reaching(attempts: [Attempt], place: Place, tolerance: Size) -> Siz
   )
 }
 
+spec fn fails_like(attempt: Attempt, other: Attempt) -> Bool {
+  attempt.outcome is :disconnected | :restarted
+    and not attempt.got_farther
+    and attempt.sent_to == other.sent_to
+    and attempt.kept == other.kept
+}
+
 pub fn judge(effort: Effort, rules: Rules) -> Verdict {
+  claim (result is :confirmed) == (effort.kept == effort.size)
+
+  // A batch is stuck only if its latest attempts, apart from one that's still open, all failed
+  // without getting any farther. An open one mustn't have got farther either.
+  spec attempts = effort.attempts
+  spec ended = if attempts.last() is some(last) and last.outcome is :open {
+    attempts.size - 1
+  } else {
+    attempts.size
+  }
+
+  claim if result is :stuck | :repeating {
+    ended >= rules.stuck_after and every at in ended - rules.stuck_after..attempts.size {
+      not attempts[at].got_farther
+        and (at == ended or attempts[at].outcome is :disconnected | :restarted)
+    }
+  }
+
+  // A batch that has failed at one place on every attempt since it last got farther is stuck.
+  claim every start in 0..=attempts.size - rules.stuck_after {
+    if effort.kept < effort.size
+        and (start == 0 or attempts[start - 1].got_farther)
+        and every at in start..attempts.size { fails_like(attempts[at], attempts[start]) } {
+      result is :stuck
+    }
+  }
+
   if effort.is_confirmed() { return :confirmed }
 
   recent = recent_stalls(effort.attempts, rules)
   if recent.size >= rules.stuck_after {
+    prove every start in 0..=attempts.size - rules.stuck_after {
+      if (start == 0 or attempts[start - 1].got_farther)
+          and every at in start..attempts.size { fails_like(attempts[at], attempts[start]) } {
+        every attempt in recent { fails_like(attempt, recent[0]) }
+      }
+    }
+
     // Attempts that broke off sooner don't clear a batch, since a bad one may be on a weak link
     // too.
     reached = count_reaching(recent, farthest_place(recent), rules.tolerance(effort.size))
+    prove if every attempt in recent { fails_like(attempt, recent[0]) } { reached == recent.size }
     return if reached >= rules.stuck_after { :stuck } else { :repeating }
   }
 
