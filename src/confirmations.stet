@@ -1,16 +1,33 @@
 // Which of a site's batches are confirmed, and how far they run with no gap.
+import sorted { SortedMap }
 import ./log { BatchNumber }
 
+// `frontier` never moves back. If it did, a site that uploads all of its old batches again would
+// have to step over the later ones after each.
 pub type Confirmations {
   pub readonly first_batch: BatchNumber,
   pub readonly batches: Set<Int> = Set(),
-  pub readonly first_gap: Int,
+  frontier: Int,
+  // The batches below the frontier that aren't confirmed.
+  reopened: SortedMap<Int, ()> = SortedMap.new(),
 }
-  claim @first_batch <= @first_gap and not @batches.has(@first_gap)
-  claim every batch in @first_batch..@first_gap { @batches.has(batch) }
+  claim @first_batch <= @frontier and not @batches.has(@frontier)
+  claim @reopened.is_valid()
+  claim every batch: Int {
+    @reopened.has(batch) == (@first_batch <= batch < @frontier and not @batches.has(batch))
+  }
 
 pub fn Confirmations.new(first_batch: BatchNumber) -> Confirmations {
-  Confirmations { first_batch, first_gap: first_batch }
+  Confirmations { first_batch, frontier: first_batch }
+}
+
+pub fn Confirmations.first_gap(self) -> Int {
+  claim @first_batch <= result and not @batches.has(result)
+  claim every batch in @first_batch..result { @batches.has(batch) }
+
+  lowest = @reopened.first() else return @frontier
+  prove @reopened.has(lowest.key)
+  lowest.key
 }
 
 pub fn Confirmations.mark(edit self, batch: BatchNumber, is_confirmed: Bool) {
@@ -23,9 +40,18 @@ pub fn Confirmations.mark(edit self, batch: BatchNumber, is_confirmed: Bool) {
 
   if is_confirmed {
     @batches.add(batch)
-    while @batches.has(@first_gap) { @first_gap += 1 }
+    _ = @reopened.remove(batch)
+    var frontier = @frontier
+    while @batches.has(frontier) {
+      invariant frontier >= @frontier
+        and every passed in @frontier..frontier { @batches.has(passed) }
+
+      frontier += 1
+    }
+
+    @frontier = frontier
   } else {
     _ = @batches.swap_remove(batch)
-    @first_gap = min(@first_gap, batch)
+    if batch < @frontier { _ = @reopened.put(batch, ()) }
   }
 }

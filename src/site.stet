@@ -53,7 +53,8 @@ pub fn Site.current_through(self) -> Int? {
   claim not is_kept_whole(@efforts, last + 1)
   claim if result is some(batch) { batch >= @first_batch() }
 
-  if @confirmed.first_gap == @first_batch() { none } else { @confirmed.first_gap - 1 }
+  gap = @confirmed.first_gap()
+  if gap == @first_batch() { none } else { gap - 1 }
 }
 
 pub fn Site.backlog(self) -> Backlog {

@@ -1,0 +1,34 @@
+#!/bin/sh
+# Runs long logs through the built program, $PROGRAM. Each takes about a second, so a timeout means
+# that some step has become quadratic.
+set -eu
+
+# Reads a log from standard input, and checks its row of the overview.
+expect_row() {
+  timeout 20 "$PROGRAM" --all - > out
+  row=$(sed -n 2p out | tr -s ' ')
+  [ "$row" = "$1" ] || { echo "expected '$1', but got '$row'"; exit 1; }
+}
+
+# A million lines, in which every batch is interrupted once.
+awk 'BEGIN {
+  for (b = 1; b <= 200000; b++)
+    printf "send %d 0-599/1000\nack %d 400/1000\ndisconnect\nsend %d 400-999/1000\nack %d 1000/1000\n", b, b, b, b
+}' | expect_row 'stdin 200000 200000 0 batches unknown all confirmed'
+
+# One batch fails half a million times.
+awk 'BEGIN { for (n = 0; n < 500000; n++) print "send 1 0-599/1000\ndisconnect" }' |
+  expect_row 'stdin none 1 1 batch unknown batch 1: STUCK'
+
+# The server loses everything, and the site uploads it all again.
+awk 'BEGIN {
+  for (round = 0; round < 2; round++)
+    for (b = 1; b <= 150000; b++) printf "ack %d 0/1000\nsend %d 0-999/1000\nack %d 1000/1000\n", b, b, b
+}' | expect_row 'stdin 150000 150000 0 batches unknown all confirmed'
+
+# The largest numbers that a line may have, until their sum is too large for 64 bits.
+awk 'BEGIN {
+  print "ack 0 0/0"
+  for (n = 0; n < 1000; n++) print "send 72057594037927936 0-72057594037927935/72057594037927936"
+}' | expect_row 'stdin 0 72057594037927936 72,057,594,037,927,936 batches unknown batch 72057594037927936: STUCK'
+grep -qF 'Bytes sent: 72,057,594,037,927,936,000' out
