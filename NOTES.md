@@ -23,3 +23,24 @@
 5. Only the server's latest word says what it has kept. Sending a batch never confirms it.
 6. Every byte that was sent is accounted for: it's kept, discarded or still awaiting an answer.
 7. A line that can't be used is never passed over in silence.
+
+## Other rules
+- The order of the lines decides everything. A date only labels a row of the history, as the clinic
+  wrote it, and a line with no date has the one before's. "Last heard" is the last date in the log.
+- The history has a row for each day with an event, or for each connection until a date appears.
+- A site is named by its log's path, without `.log`.
+- The overview names the batch with the worst verdict, and of those the earliest. Batches missing from
+  the log come before one that's merely unfinished.
+- A lower acknowledgment means that the server dropped bytes, even of a confirmed batch. The site then
+  stops being current through that batch.
+- An acknowledgment counts for the batch's latest attempt, even after its disconnect.
+- The server is believed when it acknowledges bytes that the log doesn't show being sent. The report
+  counts them separately.
+- Sending a confirmed batch again counts as resent, and never as a failure.
+- A place is both how far an attempt sent and how much the server kept of the batch. The attempts that
+  are compared are the last four times `--stuck-after`.
+- A stuck batch is blamed, and the link cleared, only if another batch made progress between the
+  failures that were compared.
+- A batch that starts again from byte 0 with another size has been rebuilt. It begins a new effort, and
+  all of the old one counts as discarded. Any other line that changes a size is skipped.
+- A line with a number above 2^56 is skipped.

@@ -79,3 +79,45 @@ test "a reader that goes away ends the tool with 141" with scenarios {
     expect process.wait_for_exit(1m) == 141
   })
 }
+
+const hilltop: [u8] = embed "../examples/hilltop.log"
+
+// Changes one byte of a log, or cuts it off there. Batch 42 is never confirmed in the whole log.
+test "damage can't crash the report, or carry a site past its stuck batch" (
+  position: u16,
+  new_byte: u8?,
+) with scenarios {
+  var input = copy hilltop
+  index = Int(position) % input.size
+  if new_byte is some(byte) { input[index] = byte } else { input.truncate(index) }
+  with_tool(() => {
+    scenarios.write_file("damaged.log", input)
+    result = run_command("--all damaged.log")
+    expect result.exit_code == if result.stderr.is_empty() { 0 } else { 1 }
+    current_through = result.stdout.lines()[1].words().list()[1]
+    expect current_through == "none" or current_through.to_int() is some(batch) and batch < 42
+  })
+}
+
+const lakeside: [u8] = embed "../examples/lakeside.log"
+const riverbend: [u8] = embed "../examples/riverbend.log"
+
+test "the example in README.md" with scenarios {
+  expected = """
+    Site                Current through  Newest  Backlog  Last heard  Status
+    examples/hilltop                 41      44  1 batch  2027-01-06  batch 42: STUCK
+    examples/lakeside                17      18  1 batch  2027-01-06  batch 18: weak link, slow
+    examples/riverbend                5       6  1 batch  2027-01-06  batch 6: weak link, repeating
+
+    """
+
+  files = [
+    ("examples/hilltop.log", hilltop),
+    ("examples/lakeside.log", lakeside),
+    ("examples/riverbend.log", riverbend),
+  ]
+
+  scenarios.run(main, autostart: false, files: files, () => {
+    expect run_command(files.map(file => file.0).join(" ")).stdout.starts_with(expected)
+  })
+}
