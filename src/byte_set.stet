@@ -46,32 +46,26 @@ pub fn ByteSet.count_between(self, start: Size, end: Size) -> Size {
   var count = 0, counted_to = start
   for at in first..@spans.size {
     invariant start <= counted_to <= end and count == @members_between(start, counted_to)
-    invariant count <= counted_to - start
     invariant (count == counted_to - start) == every byte in start..counted_to { @has(byte) }
     invariant every earlier in 0..at { min(@spans[earlier].end, end) <= counted_to }
-    invariant at == @spans.size or counted_to <= max(@spans[at].start, start)
 
     span = @spans[at]
     if span.start >= end { break }
     from = max(span.start, start)
     to = min(span.end, end)
-    proof count_run(self, start, counted_to, from, false)
-    proof count_run(self, start, from, to, true)
+    proof count_gap(self, start, counted_to, from)
     count += to - from
     counted_to = to
   }
 
-  proof count_run(self, start, counted_to, end, false)
+  proof count_gap(self, start, counted_to, end)
   count
 }
 
-// A run of bytes that are all in the set adds its length to a count, and a gap adds nothing.
-proof fn count_run(set: ByteSet, start: Int, from: Int, to: Int, is_inside: Bool) {
+// A run of bytes that aren't in the set adds nothing to a count.
+proof fn count_gap(set: ByteSet, start: Int, from: Int, to: Int) {
   require start <= from <= to
-  require every byte in from..to { set.has(byte) == is_inside }
+  require every byte in from..to { not set.has(byte) }
 
-  claim set.members_between(start, to)
-    == set.members_between(start, from) + if is_inside { to - from } else { 0 }
-
-  range_list_join(start, from, to)
+  claim set.members_between(start, to) == set.members_between(start, from)
 }

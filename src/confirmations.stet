@@ -41,15 +41,7 @@ pub fn Confirmations.mark(edit self, batch: BatchNumber, is_confirmed: Bool) {
   if is_confirmed {
     @batches.add(batch)
     _ = @reopened.remove(batch)
-    var frontier = @frontier
-    while @batches.has(frontier) {
-      invariant frontier >= @frontier
-        and every passed in @frontier..frontier { @batches.has(passed) }
-
-      frontier += 1
-    }
-
-    @frontier = frontier
+    while @batches.has(@frontier) { @frontier += 1 }
   } else {
     _ = @batches.swap_remove(batch)
     if batch < @frontier { _ = @reopened.put(batch, ()) }

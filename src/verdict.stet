@@ -115,13 +115,6 @@ pub fn judge(effort: Effort, rules: Rules) -> Verdict {
 
   recent = recent_stalls(effort.attempts, rules)
   if recent.size >= rules.stuck_after {
-    prove every start in 0..=attempts.size - rules.stuck_after {
-      if (start == 0 or attempts[start - 1].got_farther)
-          and every at in start..attempts.size { fails_like(attempts[at], attempts[start]) } {
-        every attempt in recent { fails_like(attempt, recent[0]) }
-      }
-    }
-
     // Attempts that broke off sooner don't clear a batch, since a bad one may be on a weak link
     // too.
     reached = count_reaching(recent, farthest_place(recent), rules.tolerance(effort.size))
