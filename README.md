@@ -58,11 +58,11 @@ Proved, for any sends and acknowledgments:
 - A send never adds to a batch's progress or to what's kept, and its resent count is exact. Sending
   only old bytes never counts as getting farther. A batch's progress is its highest acknowledgment.
 - Every batch from the log's first to the one that a site is current through is wholly kept, and the
-  next one isn't. "Bytes left" is the sum of what isn't kept.
+  next one isn't. The bytes in its backlog are the sum of what isn't kept.
 - A batch is stuck only if its last three finished attempts (or `--stuck-after`) all failed without
-  getting farther. An unconfirmed batch is stuck if that many or more have failed since it last got
-  farther, all at exactly the same place, and no attempt is open.
+  getting farther. An unconfirmed batch is stuck if it has had that many attempts or more since it
+  last got farther, and every one of them failed at exactly the same place.
 
-Only tested: reading the log, passing each line to its batch, where attempts begin and end,
-discarded bytes, the tolerance for "the same place", the other verdicts, the history, and the printed
-report. Most of the counts and the verdicts are compared with a model that follows every byte.
+Only tested: reading the log, finding its first batch, passing each line to its batch, where attempts
+begin and end, discarded bytes, the tolerance for "the same place", the other verdicts, the
+history, and the printed report. Most of the counts and the verdicts are compared with a model that follows every byte.

@@ -89,6 +89,9 @@ pub fn Effort.acknowledge(edit self, kept: Size) -> Size {
   require kept <= @size
 
   claim @kept == kept and @size == old @size
+  claim every byte: Int {
+    @ever_sent.has(byte) == ((old @ever_sent).has(byte) or 0 <= byte < kept)
+  }
 
   // A byte is progress only the first time that the server has it.
   claim @progress == max(old @progress, kept) and result == @progress - old @progress
@@ -124,6 +127,7 @@ pub fn Effort.acknowledge(edit self, kept: Size) -> Size {
 pub fn Effort.disconnect(edit self) {
   claim @progress == old @progress and @kept == old @kept and @size == old @size
   claim @advances() == (old self).advances() and not @has_open_attempt()
+  claim @ever_sent == old @ever_sent
 
   @end_attempt(:disconnected)
 }

@@ -1,5 +1,5 @@
-// Compares a replay with a slow model that follows every copy of every byte. The model is written
-// from the words of README.md, and calls none of the program's code.
+// Compares a replay with a slow model that follows every copy of every byte. The model follows
+// the definitions in README.md, and calls none of the program's code.
 import ./verdict { Rules, Verdict }
 
 const batch_size = 4

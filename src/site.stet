@@ -58,8 +58,10 @@ pub fn Site.current_through(self) -> Int? {
 }
 
 pub fn Site.backlog(self) -> Backlog {
-  newest = @newest_batch else return Backlog { batches: 0, bytes: 0 }
-  Backlog { batches: newest - @first_batch() + 1 - @confirmed.batches.size, bytes: @bytes_left }
+  claim result.bytes == @efforts.values().sum(effort => effort.size - effort.kept)
+
+  covered = if @newest_batch is some(newest) { newest - @first_batch() + 1 } else { 0 }
+  Backlog { batches: covered - @confirmed.batches.size, bytes: @bytes_left }
 }
 
 // The runs of numbers below the newest that the log never mentions, as their first and last.
