@@ -9,6 +9,10 @@
   skips counts as an unconfirmed batch. Batches below the log's lowest number are left out, and the
   report says where the log starts. Batches above its highest can't be seen, so the real backlog may
   be larger.
+- **Should a damaged line hold a site back?** If a skipped line still names a batch, the log starts no
+  later than that batch, so the site isn't current past it until it's confirmed. A line that was cut
+  off inside its number, as `send 4` for `send 42`, then makes the site look further behind than it
+  is, until the line is mended. That seemed safer than the reverse.
 - **Is a byte progress if it was lost, sent again and then kept?** It counts once, when the server
   first acknowledges it. Sending it again adds nothing, and neither does a second acknowledgment.
 - **How many attempts are "repeated", and how near is "the same place"?** Three, and within 1% of the
@@ -43,4 +47,6 @@
   failures that were compared.
 - A batch that starts again from byte 0 with another size has been rebuilt. It begins a new effort, and
   all of the old one counts as discarded. Any other line that changes a size is skipped.
+- A skipped line names a batch if it has a number after `send` or `ack`, or before a word with a slash.
+  It can only lower the log's first batch: it doesn't raise the newest, and its date isn't used.
 - A line with a number above 2^56 is skipped.

@@ -10,7 +10,9 @@ pub fn render(state: Site, rules: Rules, lists_all: Bool) -> Text {
   var text = "The log covers {wording.batch_run(state.first_batch(), newest)}"
   text += ", with {state.disconnects.with_noun("disconnect", "disconnects")}.\n"
   for (first, last) in state.missing_batches() {
-    text += "It never mentions {wording.batch_run(first, last)}.\n"
+    // The first batch can be missing only if its number came from a skipped line.
+    opening = if first == state.first_batch() { "No usable line" } else { "It never" }
+    text += "{opening} mentions {wording.batch_run(first, last)}.\n"
   }
 
   text += describe_totals(state)

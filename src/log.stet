@@ -51,6 +51,24 @@ pub fn parse_line(line: [u8]) -> Entry? {
   }
 }
 
+// The lowest batch that a line still names, though it can't be used. That's a number after "send"
+// or "ack", or before a word with a slash. There may be several, if a newline was lost.
+pub fn salvage_batch(line: [u8]) -> BatchNumber? {
+  (content, _) = line.cut('#')
+  words = content.words().list()
+  var named = List<BatchNumber>()
+  for at, word in words {
+    follows_event = words.get(at - 1) is some(before) and (before == "send" or before == "ack")
+    precedes_size = words.get(at + 1) is some(after) and after.has('/')
+    if not follows_event and not precedes_size { continue }
+    if word.parse_digits(10) is some(number) and BatchNumber.of(number) is some(batch) {
+      named.push(batch)
+    }
+  }
+
+  named.min()
+}
+
 // Takes the date as the clinic wrote it, and ignores any time of day.
 fn parse_date(word: Str) -> time.Date {
   (date, _) = word.cut('T')

@@ -44,3 +44,15 @@ test "every event reads back as it was written" (event: Event) {
 
   expect parse_line(line) == Entry { date: none, event }
 }
+
+test salvage_batch {
+  "send 7 0-9"                  => 7
+  "ack 7"                       => 7
+  "sent 7 0-9/10"               => 7
+  "2027-02-30 08:00 ack 7 1/10" => 7
+  "send 8 0-9/1ack 7 1/10"      => 7
+  "disconnect 7"                => none
+  "send -7 0-9/10"              => none
+  "ack 72057594037927937 0/1"   => none
+  "retry 3 of 5 # send 7 0-9/9" => none
+}

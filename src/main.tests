@@ -60,6 +60,23 @@ test "each line that can't be used is reported, and the rest are still read" wit
   })
 }
 
+test "a site isn't current past a batch whose only line was skipped" with scenarios {
+  damaged = each(
+    concat(["send 1 0-99/50"]),
+    concat(["2027-13-01 ack 1 10/10"]),
+    concat(["send 1 0-", [0xff], "/50"]),
+  )
+
+  with_tool(() => {
+    scenarios.write_file("damaged.log", concat([damaged, "\nack 2 10/10\n"]))
+    result = run_command("damaged.log")
+    expect result.exit_code == 1
+    expect result.stdout.lines()[1].words().list().join(" ")
+      == "damaged none 2 1 batch unknown batch 1: not in the log (1 line skipped)"
+    expect result.stdout.contains("No usable line mentions batch 1.")
+  })
+}
+
 test "a missing log or a wrong option gives no report" with scenarios {
   with_tool(() => {
     expect run_command("fine.log x")

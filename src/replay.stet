@@ -13,6 +13,7 @@ pub type Reader {
   line_count: Size = 0,
   entries: List<(Size, Entry)> = [],
   skipped: List<SkippedLine> = [],
+  salvaged: List<BatchNumber> = [],  // The batches that skipped lines name.
 }
 
 pub fn Reader.new() -> Reader { Reader {} }
@@ -20,6 +21,7 @@ pub fn Reader.new() -> Reader { Reader {} }
 pub fn Reader.add_line(edit self, line: [u8]) {
   @line_count += 1
   parsed = log.parse_line(line) catch problem {
+    if log.salvage_batch(line) is some(batch) { @salvaged.push(batch) }
     return @skipped.push(SkippedLine { line: @line_count, reason: problem.message })
   }
 
@@ -43,6 +45,7 @@ pub fn Reader.replay(self, name: Str) -> Replay {
   Replay { name, site: state, history: periods, skipped }
 }
 
+// Skipped lines count too, or damage to a batch's only line would carry the site past that batch.
 fn Reader.lowest_batch(self) -> BatchNumber? {
-  @entries.filter_map(((_, entry)) => entry.event.batch()).min()
+  (@entries.filter_map(((_, entry)) => entry.event.batch()) + @salvaged).min()
 }
