@@ -31,6 +31,15 @@ pub fn ByteSet.add(edit self, span: Span) {
   @spans.remove_range(first + 1, past)
 }
 
+pub fn ByteSet.remove_below(edit self, limit: Size) {
+  claim every byte: Int { @has(byte) == ((old self).has(byte) and byte >= limit) }
+
+  @spans.remove_range(0, @spans.partition_point(span => span.end <= limit))
+  if @spans.first() is some(first) and first.start < limit {
+    @spans[0] = Span { start: limit, end: first.end }
+  }
+}
+
 // How many of the bytes from `start` up to, but not including, `end` are in the set.
 pub spec fn ByteSet.members_between(self, start: Int, end: Int) -> Int {
   range_list(start, end).count(byte => @has(byte))

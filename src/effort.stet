@@ -32,7 +32,8 @@ pub type Effort {
   pub readonly unlogged: Total = 0,   // Bytes that the server acknowledged with no send in the log.
   pub readonly attempts: List<Attempt> = [],
   pub readonly ever_sent: ByteSet = ByteSet.new(),
-  in_flight: ByteSet = ByteSet.new(),  // What the open attempt has sent, if there is one.
+  in_flight: ByteSet = ByteSet.new(),   // What the open attempt has sent, if there is one.
+  unanswered: ByteSet = ByteSet.new(),  // The part of that which no later acknowledgment covered.
 }
   claim @kept <= @progress <= @size
 
@@ -74,6 +75,7 @@ pub fn Effort.send(edit self, span: Span, line: Size) -> Size {
   resent = @ever_sent.count_between(span.start, span.end)
   @ever_sent.add(span)
   @in_flight.add(span)
+  @unanswered.add(span)
 
   edit attempt = @attempts[@attempts.size - 1]
   attempt.sent_from = min(attempt.sent_from, span.start)
@@ -102,6 +104,7 @@ pub fn Effort.acknowledge(edit self, kept: Size) -> Size {
   if kept < @kept { @forgotten += @kept - kept }
   @kept = kept
   @progress += gained
+  @unanswered.remove_below(kept)
 
   // What the server has must have been sent, perhaps before the log began.
   if kept > 0 {
@@ -118,6 +121,7 @@ pub fn Effort.acknowledge(edit self, kept: Size) -> Size {
     if kept == @size {
       attempt.outcome = :confirmed
       @in_flight = ByteSet.new()
+      @unanswered = ByteSet.new()
     }
   }
 
@@ -146,6 +150,7 @@ fn Effort.end_attempt(edit self, failure: Outcome) {
   // Sending a batch that the server already has is a waste, but it can't fail.
   @attempts[@attempts.size - 1].outcome = if @is_confirmed() { :confirmed } else { failure }
   @in_flight = ByteSet.new()
+  @unanswered = ByteSet.new()
 }
 
 pub fn Effort.failures(self) -> Size { @attempts.count(attempt => attempt.outcome.is_failure) }
@@ -157,10 +162,7 @@ pub fn Effort.sent(self) -> Total { @attempts.sum(attempt => attempt.sent) }
 pub fn Effort.resent(self) -> Total { @attempts.sum(attempt => attempt.resent) }
 
 // The bytes of the open attempt that the server hasn't answered for yet.
-pub fn Effort.awaiting(self) -> Size {
-  attempt = @attempts.last() else return 0
-  @in_flight.count_between(max(@kept, attempt.kept), @size)
-}
+pub fn Effort.awaiting(self) -> Size { @unanswered.count_between(@kept, @size) }
 
 // The bytes that were sent for nothing: lost on the way, duplicates, or forgotten by the server.
 pub fn Effort.discarded(self) -> Total { @sent() + @unlogged - @kept - @awaiting() }

@@ -72,6 +72,15 @@ test "a duplicate on its way awaits an answer once the server has dropped its ow
   expect (effort.awaiting(), effort.discarded()) == (10, 60)
 }
 
+test "an acknowledgment doesn't answer for bytes that are sent after it" {
+  var effort = Effort.new(100)
+  effort.send_bytes(40, 60)
+  _ = effort.acknowledge(60)
+  _ = effort.acknowledge(0)
+  effort.send_bytes(0, 20)
+  expect (effort.awaiting(), effort.discarded()) == (20, 60)
+}
+
 test "resending a confirmed batch doesn't fail, but the server can take a confirmation back" {
   var effort = Effort.new(100)
   _ = effort.acknowledge(100)

@@ -62,7 +62,7 @@ fn ModelBatch.send(edit self, first: Int, last: Int) {
     if @seen.has(byte) { @resent += 1 } else { @advanced.add(latest) }
     @seen.add(byte)
     @attempts[latest].bytes.add(byte)
-    if byte < @attempts[latest].kept { @discarded += 1 } else { @traveling.add(byte) }
+    @traveling.add(byte)
   }
 }
 
