@@ -50,12 +50,14 @@ pub fn ByteSet.count_between(self, start: Size, end: Size) -> Size {
 
   claim result == @members_between(start, end)
   claim (result == end - start) == every byte in start..end { @has(byte) }
+  claim (result == 0) == every byte in start..end { not @has(byte) }
 
   first = @spans.partition_point(span => span.end <= start)
   var count = 0, counted_to = start
   for at in first..@spans.size {
     invariant start <= counted_to <= end and count == @members_between(start, counted_to)
     invariant (count == counted_to - start) == every byte in start..counted_to { @has(byte) }
+    invariant (count == 0) == every byte in start..counted_to { not @has(byte) }
     invariant every earlier in 0..at { min(@spans[earlier].end, end) <= counted_to }
 
     span = @spans[at]

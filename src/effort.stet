@@ -24,6 +24,12 @@ pub data Attempt {
   outcome: Outcome = :open,
 }
 
+// The attempt once it has been cut off. That's a failure, unless the server has the whole batch.
+pub spec fn Attempt.ended_by(self, failure: Outcome, effort: Effort) -> Attempt {
+  if @outcome is not :open { return self }
+  Attempt { ..self, outcome: if effort.kept == effort.size { :confirmed } else { failure } }
+}
+
 pub type Effort {
   pub readonly size: Size,
   pub readonly kept: Size = 0,        // What the server last said that it has.
@@ -36,6 +42,14 @@ pub type Effort {
   unanswered: ByteSet = ByteSet.new(),  // The part of that which no later acknowledgment covered.
 }
   claim @kept <= @progress <= @size
+  // Only the latest attempt can be open, and only an open one has bytes on their way.
+  claim every at in 0..@attempts.size - 1 { @attempts[at].outcome is not :open }
+  claim every byte: Int {
+    if @in_flight.has(byte) { @attempts.last() is some(last) and last.outcome is :open }
+  }
+  claim every byte: Int {
+    if @unanswered.has(byte) { @in_flight.has(byte) }
+  }
 
 pub fn Effort.new(size: Size) -> Effort { Effort { size } }
 
@@ -59,6 +73,33 @@ pub fn Effort.send(edit self, span: Span, line: Size) -> Size {
   } else {
     @attempts.last() is some(last) and last.got_farther
   }
+
+  // A send begins an attempt just when none is open, or it repeats a byte of the open one.
+  spec before = old @attempts
+  spec goes_on = (old self).has_open_attempt()
+    and every byte in span.start..span.end { not (old @in_flight).has(byte) }
+
+  claim @attempts.size == before.size + if goes_on { 0 } else { 1 }
+  claim every at in 0..@attempts.size - 1 { @attempts[at] == before[at].ended_by(:restarted, self) }
+  claim every byte: Int {
+    @in_flight.has(byte)
+      == (span.start <= byte < span.end or (goes_on and (old @in_flight).has(byte)))
+  }
+
+  // The open attempt reaches as far as its sends did.
+  spec has_new_byte = not every byte in span.start..span.end { (old @ever_sent).has(byte) }
+  claim @attempts.last() is some(now)
+    and now.outcome is :open
+    and if goes_on {
+      before.last() is some(was)
+        and now.sent_to == max(was.sent_to, span.end)
+        and now.kept == was.kept
+        and now.got_farther == (was.got_farther or has_new_byte)
+    } else {
+      now.sent_to == span.end
+        and now.kept == min(@kept, span.start)
+        and now.got_farther == has_new_byte
+    }
 
   // A client that goes back over its own bytes has given up on that attempt, even if no disconnect
   // was logged, as after a power cut.
@@ -100,6 +141,20 @@ pub fn Effort.acknowledge(edit self, kept: Size) -> Size {
   claim if kept <= old @progress { @advances() == (old self).advances() }
   claim if kept > old @progress and @attempts.last() is some(last) { last.got_farther }
 
+  // It begins no attempt and fails none. It counts for the latest, and ends it only by confirming.
+  claim @attempts.size == old @attempts.size
+  claim every at in 0..@attempts.size - 1 { @attempts[at] == (old @attempts)[at] }
+  claim if (old @attempts).last() is some(was) {
+    @attempts.last() == Attempt {
+      ..was,
+      kept: max(was.kept, kept),
+      got_farther: was.got_farther or kept > old @progress,
+      outcome: if kept == @size { :confirmed } else { was.outcome },
+    }
+  }
+
+  claim if kept < @size { @in_flight == old @in_flight }
+
   gained = max(kept - @progress, 0)
   if kept < @kept { @forgotten += @kept - kept }
   @kept = kept
@@ -128,10 +183,18 @@ pub fn Effort.acknowledge(edit self, kept: Size) -> Size {
   gained
 }
 
+// Its attempts are those of `earlier`, except that a disconnect has ended any that was open.
+pub spec fn Effort.is_cut_off(self, earlier: Effort) -> Bool {
+  @attempts.size == earlier.attempts.size and every at, attempt in earlier.attempts {
+    @attempts[at] == attempt.ended_by(:disconnected, earlier)
+  }
+}
+
 pub fn Effort.disconnect(edit self) {
   claim @progress == old @progress and @kept == old @kept and @size == old @size
   claim @advances() == (old self).advances() and not @has_open_attempt()
   claim @ever_sent == old @ever_sent
+  claim @is_cut_off(old self)
 
   @end_attempt(:disconnected)
 }
