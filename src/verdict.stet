@@ -30,6 +30,15 @@ const max_default_tolerance = 65_536
 const window_factor = 4
 
 pub fn Rules.tolerance(self, batch_size: Size) -> Size {
+  // It's `--within` if that's given, and otherwise the most that's within both 1% and 65,536 bytes.
+  claim if @within is some(given) {
+    result == given
+  } else {
+    result * 100 <= batch_size
+      and result <= 65_536
+      and ((result + 1) * 100 > batch_size or result == 65_536)
+  }
+
   @within else min(batch_size / 100, max_default_tolerance)
 }
 
@@ -83,6 +92,35 @@ spec fn fails_like(attempt: Attempt, other: Attempt) -> Bool {
     and attempt.kept == other.kept
 }
 
+spec fn has_stalled(attempt: Attempt) -> Bool {
+  attempt.outcome is :disconnected | :restarted and not attempt.got_farther
+}
+
+// `other` neither sent nor had kept more than `tolerance` bytes beyond what `attempt` did.
+spec fn keeps_up_with(attempt: Attempt, other: Attempt, tolerance: Int) -> Bool {
+  other.sent_to <= attempt.sent_to + tolerance and other.kept <= attempt.kept + tolerance
+}
+
+// How many of the attempts kept up with all the rest. Any two such stopped at the same place.
+spec fn count_at_one_place(attempts: [Attempt], tolerance: Int) -> Int {
+  attempts.count(attempt => every other in attempts { keeps_up_with(attempt, other, tolerance) })
+}
+
+spec fn failed_together(a: Attempt, b: Attempt, tolerance: Int) -> Bool {
+  has_stalled(a)
+    and has_stalled(b)
+    and keeps_up_with(a, b, tolerance)
+    and keeps_up_with(b, a, tolerance)
+}
+
+// The attempts from `start` up to `end` are a whole run of stalls, and none since got farther.
+spec fn is_last_run(attempts: [Attempt], start: Int, end: Int) -> Bool {
+  0 <= start <= end <= attempts.size
+    and (start == 0 or not has_stalled(attempts[start - 1]))
+    and every at in start..end { has_stalled(attempts[at]) }
+    and every at in end..attempts.size { not attempts[at].got_farther }
+}
+
 pub fn judge(effort: Effort, rules: Rules) -> Verdict {
   claim (result is :confirmed) == (effort.kept == effort.size)
 
@@ -111,6 +149,30 @@ pub fn judge(effort: Effort, rules: Rules) -> Verdict {
     }
   }
 
+  // After enough stalls in a row, a batch is stuck just if enough of the latest stopped at one
+  // place.
+  spec tolerance = rules.tolerance(effort.size)
+  claim every start in 0..=ended - rules.stuck_after {
+    if effort.kept < effort.size and is_last_run(attempts, start, ended) {
+      compared = attempts[max(start, ended - 4 * rules.stuck_after)..ended]
+      if count_at_one_place(compared, tolerance) >= rules.stuck_after {
+        result is :stuck
+      } else {
+        result is :repeating
+      }
+    }
+  }
+
+  // A weak link isn't blamed on the batch: one that never failed twice at the same place isn't
+  // stuck.
+  claim if result is :stuck {
+    any later in 0..attempts.size {
+      any earlier in 0..later {
+        failed_together(attempts[earlier], attempts[later], tolerance)
+      }
+    }
+  }
+
   if effort.is_confirmed() { return :confirmed }
 
   recent = recent_stalls(effort.attempts, rules)
@@ -119,8 +181,38 @@ pub fn judge(effort: Effort, rules: Rules) -> Verdict {
     // too.
     reached = count_reaching(recent, farthest_place(recent), rules.tolerance(effort.size))
     prove if every attempt in recent { fails_like(attempt, recent[0]) } { reached == recent.size }
+    prove reached == count_at_one_place(recent, tolerance)
+    proof two_at_one_place(recent, tolerance)
     return if reached >= rules.stuck_after { :stuck } else { :repeating }
   }
 
   if effort.advances() >= 2 and effort.failures() > 0 { :slow } else { :unfinished }
+}
+
+proof fn two_at_one_place(attempts: [Attempt], tolerance: Int) {
+  claim if count_at_one_place(attempts, tolerance) >= 2 {
+    any later in 0..attempts.size {
+      any earlier in 0..later {
+        keeps_up_with(attempts[earlier], attempts[later], tolerance)
+          and keeps_up_with(attempts[later], attempts[earlier], tolerance)
+      }
+    }
+  }
+
+  two_pass(attempts, attempt => every other in attempts {
+    keeps_up_with(attempt, other, tolerance)
+  })
+}
+
+proof fn two_pass(attempts: [Attempt], passes: fn(Attempt) -> Bool) {
+  claim if attempts.count(passes) >= 2 {
+    any later in 0..attempts.size {
+      any earlier in 0..later { passes(attempts[earlier]) and passes(attempts[later]) }
+    }
+  }
+
+  if attempts.size > 0 {
+    two_pass(attempts[..attempts.size - 1], passes)
+    count_range(attempts[..attempts.size - 1], passes)
+  }
 }
