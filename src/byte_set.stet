@@ -80,3 +80,16 @@ proof fn count_gap(set: ByteSet, start: Int, from: Int, to: Int) {
 
   claim set.members_between(start, to) == set.members_between(start, from)
 }
+
+// Adding the bytes from `start` up to `end` raises a count by those of them that were new.
+pub proof fn count_after_adding(was: ByteSet, now: ByteSet, start: Int, end: Int, limit: Int) {
+  require 0 <= start <= end <= limit
+  require every byte: Int { now.has(byte) == (was.has(byte) or start <= byte < end) }
+
+  claim now.members_between(0, limit)
+    == was.members_between(0, limit) + end - start - was.members_between(start, end)
+
+  prove now.members_between(0, start) == was.members_between(0, start)
+  prove now.members_between(start, end) == end - start
+  prove now.members_between(end, limit) == was.members_between(end, limit)
+}

@@ -50,6 +50,17 @@ pub type Effort {
   claim every byte: Int {
     if @unanswered.has(byte) { @in_flight.has(byte) }
   }
+  // Whatever is kept or on its way has been sent, and each byte was new just once.
+  claim every byte: Int {
+    if 0 <= byte < @progress or @in_flight.has(byte) { @ever_sent.has(byte) }
+  }
+  claim total_resent(@attempts) >= 0
+  claim total_sent(@attempts) + @unlogged
+    == total_resent(@attempts) + @ever_sent.members_between(0, @size)
+
+pub spec fn total_sent(attempts: [Attempt]) -> Int { attempts.sum(attempt => attempt.sent) }
+
+pub spec fn total_resent(attempts: [Attempt]) -> Int { attempts.sum(attempt => attempt.resent) }
 
 pub fn Effort.new(size: Size) -> Effort { Effort { size } }
 
@@ -64,6 +75,14 @@ pub fn Effort.send(edit self, span: Span, line: Size) -> Size {
   claim result == (old @ever_sent).members_between(span.start, span.end)
   claim every byte: Int {
     @ever_sent.has(byte) == ((old @ever_sent).has(byte) or span.start <= byte < span.end)
+  }
+
+  // Each of its bytes counts as sent, and awaits an answer.
+  claim total_sent(@attempts) == total_sent(old @attempts) + span.end - span.start
+  claim total_resent(@attempts) == total_resent(old @attempts) + result
+  claim every byte: Int {
+    @unanswered.has(byte)
+      == (span.start <= byte < span.end or (@in_flight.has(byte) and (old @unanswered).has(byte)))
   }
 
   // An attempt gets farther just when it sends a byte that was never sent before.
@@ -115,6 +134,7 @@ pub fn Effort.send(edit self, span: Span, line: Size) -> Size {
 
   resent = @ever_sent.count_between(span.start, span.end)
   @ever_sent.add(span)
+  proof byte_set.count_after_adding(old @ever_sent, @ever_sent, span.start, span.end, @size)
   @in_flight.add(span)
   @unanswered.add(span)
 
@@ -154,6 +174,9 @@ pub fn Effort.acknowledge(edit self, kept: Size) -> Size {
   }
 
   claim if kept < @size { @in_flight == old @in_flight }
+  claim every byte: Int {
+    @unanswered.has(byte) == (kept < @size and byte >= kept and (old @unanswered).has(byte))
+  }
 
   gained = max(kept - @progress, 0)
   if kept < @kept { @forgotten += @kept - kept }
@@ -165,6 +188,7 @@ pub fn Effort.acknowledge(edit self, kept: Size) -> Size {
   if kept > 0 {
     @unlogged += kept - @ever_sent.count_between(0, kept)
     @ever_sent.add(Span { start: 0, end: kept })
+    proof byte_set.count_after_adding(old @ever_sent, @ever_sent, 0, kept, @size)
   }
 
   // The latest attempt gets the credit even if it has ended, since a client often learns what the
@@ -220,12 +244,52 @@ pub fn Effort.failures(self) -> Size { @attempts.count(attempt => attempt.outcom
 
 pub fn Effort.advances(self) -> Size { @attempts.count(attempt => attempt.got_farther) }
 
-pub fn Effort.sent(self) -> Total { @attempts.sum(attempt => attempt.sent) }
+pub fn Effort.sent(self) -> Total {
+  claim result == total_sent(@attempts)
 
-pub fn Effort.resent(self) -> Total { @attempts.sum(attempt => attempt.resent) }
+  @attempts.sum(attempt => attempt.sent)
+}
+
+pub fn Effort.resent(self) -> Total {
+  claim result == total_resent(@attempts)
+
+  @attempts.sum(attempt => attempt.resent)
+}
+
+spec fn Effort.is_awaited(self, byte: Int) -> Bool { byte >= @kept and @unanswered.has(byte) }
+
+// The byte was sent, but the server doesn't have it, and no copy is on its way.
+spec fn Effort.is_lost(self, byte: Int) -> Bool {
+  @ever_sent.has(byte) and byte >= @kept and not @unanswered.has(byte)
+}
 
 // The bytes of the open attempt that the server hasn't answered for yet.
-pub fn Effort.awaiting(self) -> Size { @unanswered.count_between(@kept, @size) }
+pub fn Effort.awaiting(self) -> Size {
+  claim result == range_list(0, @size).count(byte => @is_awaited(byte))
+
+  proof each_byte_has_one_fate(self, @size)
+  @unanswered.count_between(@kept, @size)
+}
 
 // The bytes that were sent for nothing: lost on the way, duplicates, or forgotten by the server.
-pub fn Effort.discarded(self) -> Total { @sent() + @unlogged - @kept - @awaiting() }
+pub fn Effort.discarded(self) -> Total {
+  // The remainder is just the extra copies of each byte, and one more of each byte that's lost.
+  claim result == total_resent(@attempts) + range_list(0, @size).count(byte => @is_lost(byte))
+  claim result >= 0
+
+  proof each_byte_has_one_fate(self, @size)
+  @sent() + @unlogged - @kept - @awaiting()
+}
+
+// Each byte below `end` that was ever sent is kept, awaited or lost.
+proof fn each_byte_has_one_fate(effort: Effort, end: Int) {
+  require end >= 0
+  decreases end
+
+  spec awaited = range_list(0, end).count(byte => effort.is_awaited(byte))
+  spec lost = range_list(0, end).count(byte => effort.is_lost(byte))
+  claim effort.ever_sent.members_between(0, end) == min(effort.kept, end) + awaited + lost
+  claim awaited == effort.unanswered.members_between(min(effort.kept, end), end)
+
+  if end > 0 { each_byte_has_one_fate(effort, end - 1) }
+}
