@@ -207,11 +207,14 @@ pub fn Effort.acknowledge(edit self, kept: Size) -> Size {
   gained
 }
 
-// Its attempts are those of `earlier`, except that a disconnect has ended any that was open.
+// It's the same as `earlier`, except that a disconnect has ended any attempt that was open.
 pub spec fn Effort.is_cut_off(self, earlier: Effort) -> Bool {
-  @attempts.size == earlier.attempts.size and every at, attempt in earlier.attempts {
-    @attempts[at] == attempt.ended_by(:disconnected, earlier)
-  }
+  (@size, @kept, @progress) == (earlier.size, earlier.kept, earlier.progress)
+    and @ever_sent == earlier.ever_sent
+    and @attempts.size == earlier.attempts.size
+    and every at, attempt in earlier.attempts {
+      @attempts[at] == attempt.ended_by(:disconnected, earlier)
+    }
 }
 
 pub fn Effort.disconnect(edit self) {
@@ -225,11 +228,14 @@ pub fn Effort.disconnect(edit self) {
 
 // Ends the effort, because a new version of the batch supersedes whatever the server kept of it.
 pub fn Effort.abandon(edit self) {
+  claim @kept == 0 and not @has_open_attempt()
+  claim @progress == old @progress and total_resent(@attempts) == total_resent(old @attempts)
+
   @end_attempt(:restarted)
   @kept = 0
 }
 
-fn Effort.has_open_attempt(self) -> Bool { @attempts.last()?.outcome == Outcome.open }
+pub fn Effort.has_open_attempt(self) -> Bool { @attempts.last()?.outcome == Outcome.open }
 
 fn Effort.end_attempt(edit self, failure: Outcome) {
   if not @has_open_attempt() { return }

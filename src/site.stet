@@ -1,6 +1,6 @@
 // Replays one site's log, and works out how current the site is.
 import ./confirmations { Confirmations }
-import ./effort { Effort, Total }
+import ./effort { Effort, Total, total_resent }
 import ./log { Ack, BatchNumber, Event, Send }
 
 // A line gave a batch another size, without starting it again from its first byte.
@@ -29,6 +29,18 @@ pub type Site {
     @confirmed.batches.has(batch) == is_kept_whole(@efforts, batch)
   }
   claim @bytes_left == @efforts.values().sum(effort => effort.size - effort.kept)
+  // A site's totals are those of its efforts, including the ones that were replaced.
+  claim @progress
+    == @efforts.values().sum(effort => effort.progress)
+      + @replaced.sum(each => each.effort.progress)
+  claim @resent
+    == @efforts.values().sum(effort => total_resent(effort.attempts))
+      + @replaced.sum(each => total_resent(each.effort.attempts))
+  claim every each in @replaced { each.effort.kept == 0 and not each.effort.has_open_attempt() }
+  // A disconnect will reach every open attempt.
+  claim every batch, effort in @efforts {
+    if effort.has_open_attempt() { @on_connection.has(batch) }
+  }
 
 // The server's latest word on this batch is that it has all of it.
 pub spec fn is_kept_whole(efforts: Map<BatchNumber, Effort>, batch: Int) -> Bool {
@@ -80,7 +92,97 @@ pub fn Site.has_progress_between(self, after_line: Size, before_line: Size) -> B
   next < @progress_lines.size and @progress_lines[next] < before_line
 }
 
+// The event gives a known batch another size, without starting it again from its first byte.
+pub spec fn Site.conflicts_with(self, event: Event) -> Bool {
+  match event {
+    :send(send) => @has_other_size(send.batch, send.size) and send.span.start > 0
+    :ack(ack) => @has_other_size(ack.batch, ack.size) and (ack.kept > 0 or ack.size == 0)
+    :disconnect => false
+  }
+}
+
+spec fn Site.has_other_size(self, batch: BatchNumber, size: Size) -> Bool {
+  @efforts.get(batch) is some(effort) and effort.size != size
+}
+
+// How far an event takes a batch beyond the most that was ever acknowledged of that version of it.
+pub spec fn Site.gain_from(self, event: Event) -> Int {
+  :ack(ack) = event else return 0
+  if @efforts.get(ack.batch) is some(effort) and effort.size == ack.size {
+    max(ack.kept - effort.progress, 0)
+  } else {
+    ack.kept
+  }
+}
+
+spec fn are_cut_off(efforts: Map<BatchNumber, Effort>, earlier: Map<BatchNumber, Effort>) -> Bool {
+  every batch: BatchNumber {
+    if earlier.get(batch) is some(was) {
+      efforts.get(batch) is some(now) and now.is_cut_off(was)
+    } else {
+      not efforts.has(batch)
+    }
+  }
+}
+
+// These three are only for the claims on `record`, which can't call a method that edits.
+fn Site.effort_or_new(self, batch: BatchNumber, size: Size) -> Effort {
+  if @efforts.get(batch) is some(effort) and effort.size == size {
+    effort
+  } else {
+    Effort.new(size)
+  }
+}
+
+fn Site.effort_after_send(self, send: Send, line: Size) -> Effort {
+  var effort = @effort_or_new(send.batch, send.size)
+  _ = effort.send(send.span, line)
+  effort
+}
+
+fn Site.effort_after_ack(self, ack: Ack) -> Effort {
+  var effort = @effort_or_new(ack.batch, ack.size)
+  _ = effort.acknowledge(ack.kept)
+  effort
+}
+
 pub fn Site.record(edit self, event: Event, line: Size) {
+  claim fails == (old self).conflicts_with(event)
+  claim if fails { identical(self, old self) }
+  claim @first_batch() == (old self).first_batch()
+
+  // A send or an acknowledgment reaches its own batch, and changes no other.
+  claim if succeeds and event is :send(send) {
+    @efforts.get(send.batch) == (old self).effort_after_send(send, line)
+  }
+
+  claim if succeeds and event is :ack(ack) {
+    @efforts.get(ack.batch) == (old self).effort_after_ack(ack)
+  }
+
+  claim if event.batch() is some(batch) {
+    every other: BatchNumber {
+      other == batch or @efforts.get(other) == (old @efforts).get(other)
+    }
+  }
+
+  // A disconnect ends every open attempt.
+  claim if event is :disconnect { are_cut_off(@efforts, old @efforts) }
+
+  // Only an acknowledgment is progress, and only for bytes that no earlier one covered.
+  claim if succeeds { @progress == old @progress + (old self).gain_from(event) }
+
+  // Only the server can confirm a batch, and any lower acknowledgment takes that back.
+  claim if succeeds {
+    every batch: Int {
+      if event is :ack(ack) and ack.batch == batch {
+        is_kept_whole(@efforts, batch) == (ack.kept == ack.size)
+      } else if is_kept_whole(@efforts, batch) {
+        is_kept_whole(old @efforts, batch)
+      }
+    }
+  }
+
   match event {
     :send(send) => @send(send, line)
     :ack(ack) => @acknowledge(ack, line)
@@ -106,7 +208,25 @@ fn Site.acknowledge(edit self, ack: Ack, line: Size) {
 }
 
 fn Site.disconnect(edit self) {
-  for batch in @on_connection { @efforts[batch].disconnect() }
+  claim are_cut_off(@efforts, old @efforts)
+
+  for batch in @on_connection {
+    invariant every number: BatchNumber {
+      if (old @efforts).get(number) is some(was) {
+        @efforts.get(number) is some(now)
+          and if @on_connection.has(number) and not _rest.has(number) {
+            now.is_cut_off(was)
+          } else {
+            identical(now, was)
+          }
+      } else {
+        not @efforts.has(number)
+      }
+    }
+
+    @efforts[batch].disconnect()
+  }
+
   @on_connection = Set()
   @disconnects += 1
 }
