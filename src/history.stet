@@ -25,8 +25,41 @@ pub type History { periods: List<Period> = [], is_disconnected: Bool = false }
 
 pub fn History.new() -> History { History {} }
 
+pub spec fn History.row_count(self) -> Int { @periods.size }
+
+// The last row shows the site as it stands.
+pub spec fn History.ends_with(self, state: Site) -> Bool {
+  last = @periods.last() else return state.progress == 0
+  last.current_through == state.current_through()
+    and last.backlog == state.backlog()
+    and (last.progress, last.resent, last.disconnects)
+      == (state.progress, state.resent, state.disconnects)
+}
+
+// What a row has in the Progress column, or 0 if there's no such row.
+pub spec fn History.progress_of_row(self, at: Int) -> Int {
+  if at < 0 or at >= @periods.size { return 0 }
+  @periods[at].progress - if at == 0 { 0 } else { @periods[at - 1].progress }
+}
+
+pub proof fn rows_add_up(history: History, state: Site) {
+  require history.ends_with(state)
+
+  claim range_list(0, history.row_count()).sum(at => history.progress_of_row(at)) == state.progress
+
+  prove every count in 1..=history.row_count() {
+    range_list(0, count).sum(at => history.progress_of_row(at))
+      == history.periods[count - 1].progress
+  }
+}
+
 // Takes an entry, and the site as that entry left it. A line with no date has the one before's.
 pub fn History.record(edit self, entry: Entry, line: Size, state: Site) {
+  // It adds a row or brings the last one up to date, and leaves the others alone.
+  claim @ends_with(state) and @periods.last()?.last_line == line
+  claim old @periods.size <= @periods.size <= old @periods.size + 1
+  claim every at in 0..@periods.size - 1 { @periods[at] == (old @periods)[at] }
+
   date = entry.date else @last_date()
   var first_line = line
   if @periods.last() is some(last)
@@ -65,7 +98,7 @@ pub fn History.render(self, lists_all: Bool) -> Text {
     rows.push([
       period.label(),
       wording.batch_or_none(period.current_through),
-      number(period.progress - (before?.progress else 0)),
+      number(@progress_in(at)),
       number(period.resent - (before?.resent else 0)),
       number(period.disconnects - (before?.disconnects else 0)),
       number(period.backlog.bytes),
@@ -82,6 +115,12 @@ pub fn History.render(self, lists_all: Bool) -> Text {
 
   "\n{title}\n"
     + unicode.format_table(rows, [:left, :right, :right, :right, :right, :right, :right])
+}
+
+fn History.progress_in(self, at: Size) -> Total {
+  claim result == @progress_of_row(at)
+
+  @periods[at].progress - (@periods.get(at - 1)?.progress else 0)
 }
 
 fn Period.label(self) -> Text {
