@@ -1,6 +1,6 @@
 // Turns the lines of one site's log into all that's known about that site.
 import ./history { History }
-import ./log { BatchNumber, Entry }
+import ./log { BatchNumber, Entry, Event }
 import ./site { Site }
 
 pub data SkippedLine { line: Size, reason: Text }
@@ -49,6 +49,27 @@ pub type Reader {
 pub fn Reader.new() -> Reader { Reader {} }
 
 pub fn Reader.add_line(edit self, line: [u8]) {
+  // A line becomes an entry or is listed as skipped, unless the parser finds it blank.
+  claim @line_count == old @line_count + 1
+  claim (old @entries).is_prefix_of(@entries)
+    and (old @skipped).is_prefix_of(@skipped)
+    and (old @salvaged).is_prefix_of(@salvaged)
+  claim if log.parse_line(line) returns parsed {
+    @skipped == old @skipped
+      and @salvaged == old @salvaged
+      and if parsed is some(entry) {
+        @entries == old @entries + [(@line_count, entry)]
+      } else {
+        @entries == old @entries
+      }
+  }
+
+  claim if log.parse_line(line) fails _ {
+    @entries == old @entries
+      and @skipped.last()?.line == @line_count
+      and if log.salvage_batch(line) returns some(batch) { @salvaged.has(batch) }
+  }
+
   @line_count += 1
   parsed = log.parse_line(line) catch problem {
     if log.salvage_batch(line) is some(batch) { @salvaged.push(batch) }
@@ -58,14 +79,67 @@ pub fn Reader.add_line(edit self, line: [u8]) {
   if parsed is some(entry) { @entries.push((@line_count, entry)) }
 }
 
+// Some line names the batch, even if it's one that can't be used.
+spec fn Reader.names(self, batch: Int) -> Bool {
+  any each in @salvaged { each == batch }
+    or any each in @entries { each.1.event.batch() is some(named) and named == batch }
+}
+
+spec fn confirms(event: Event, batch: Int) -> Bool {
+  event is :ack(ack) and ack.batch == batch and ack.kept == ack.size
+}
+
+spec fn denies(event: Event, batch: Int) -> Bool {
+  event is :ack(ack) and ack.batch == batch and ack.kept < ack.size
+}
+
+// The server acknowledged all of the batch, and never less after that, except on a skipped line.
+spec fn ends_confirmed(entries: [(Size, Entry)], skipped: [SkippedLine], batch: Int) -> Bool {
+  any at in 0..entries.size {
+    confirms(entries[at].1.event, batch) and every later in at + 1..entries.size {
+      if denies(entries[later].1.event, batch) { lists(skipped, entries[later].0) }
+    }
+  }
+}
+
+spec fn lists(skipped: [SkippedLine], line: Size) -> Bool {
+  any each in skipped { each.line == line }
+}
+
 pub fn Reader.replay(self, name: Str) -> Replay {
+  // A site is never current past a batch that the log names, unless the log also confirms it.
+  claim if result.site.current_through() is some(last) {
+    every batch: Int {
+      if batch <= last and (@names(batch) or batch >= result.site.first_batch()) {
+        ends_confirmed(@entries, result.skipped, batch)
+      }
+    }
+  }
+
+  claim result.site.first_batch() == (@lowest_batch() else 0)
+
+  // No entry is left out, and no skipped line is forgotten.
+  claim every each in @entries { Replay.record(entry: each.1, line: each.0) called }
+  claim every each in @skipped { lists(result.skipped, each.line) }
+
   // The history's rows add up to the site's progress.
   claim range_list(0, result.history.row_count()).sum(at => result.history.progress_of_row(at))
     == result.site.progress
 
   // A log that names no batch has no first one, and any number will do.
   var replayed = Replay { name, site: Site.new(@lowest_batch() else 0), skipped: @skipped }
-  for (line, entry) in @entries { replayed.record(entry, line) }
+  for at, (line, entry) in @entries {
+    invariant replayed.site.first_batch() == (@lowest_batch() else 0)
+    invariant @skipped.is_prefix_of(replayed.skipped)
+    invariant every batch: Int {
+      if site.is_kept_whole(replayed.site.efforts, batch) {
+        ends_confirmed(@entries[..at], replayed.skipped, batch)
+      }
+    }
+
+    replayed.record(entry, line)
+  }
+
   replayed.skipped.sort_by(each => each.line)
   proof history.rows_add_up(replayed.history, replayed.site)
   replayed
@@ -73,5 +147,10 @@ pub fn Reader.replay(self, name: Str) -> Replay {
 
 // Skipped lines count too, or damage to a batch's only line would carry the site past that batch.
 fn Reader.lowest_batch(self) -> BatchNumber? {
+  claim if result is some(lowest) { @names(lowest) }
+  claim every batch: Int {
+    if @names(batch) { result is some(lowest) and lowest <= batch }
+  }
+
   (@entries.filter_map(((_, entry)) => entry.event.batch()) + @salvaged).min()
 }
