@@ -1,0 +1,284 @@
+// A slow model that writes a log, and follows every copy of every byte in it. It follows the
+// definitions in README.md and NOTES.md, and calls none of the program's code.
+import ./verdict { Rules, Verdict }
+
+const batch_count = 4
+
+type Number = Int where 0 <= it < batch_count
+type Offset = Int where 0 <= it < 4
+type Kept = Int where 0 <= it <= 4
+type Times = Int where 1 <= it <= 4
+pub type Within = Int where 0 <= it <= 3
+
+// Their default tolerances are 0, 1 and 2 bytes.
+pub table Bulk | size: Int {
+  tiny         | 4
+  medium       | 100
+  under_large  | 199
+  large        | 200
+  empty        | 0
+}
+
+// Offsets are a batch's start and its last few bytes, so that failures often land near each other.
+fn position(offset: Int, size: Int) -> Int {
+  if offset == 0 or size == 0 { 0 } else { size - 4 + offset }
+}
+
+type Damage = cut_short | too_long | bad_date | misspelled
+
+// `retry` and `scatter` send and disconnect several times over, so that batches often get stuck.
+// `resize` changes the size that later lines give, so they either rebuild the batch or are skipped.
+pub type Step =
+  | send(Number, Offset, Offset)
+  | retry(Number, Offset, Offset, Times)
+  | scatter(Number, Offset, Offset, Offset)
+  | ack(Number, Kept)
+  | confirm(Number)
+  | disconnect
+  | resize(Number, Bulk)
+  | damaged(Number, Damage)
+  | noise
+  | comment
+
+pub data ModelAttempt { bytes: Set<Int>, kept: Int, is_open: Bool = true }
+
+pub fn ModelAttempt.sent_to(self) -> Int {
+  (@bytes.keys().max() else panic("an attempt sends")) + 1
+}
+
+pub data ModelBatch {
+  size: Int,
+  acks: List<Int> = [],
+  seen: Set<Int> = Set(),
+  sent: Int = 0,
+  resent: Int = 0,
+  held: Set<Int> = Set(),       // The bytes that the server has a copy of.
+  traveling: Set<Int> = Set(),  // The bytes of which a copy awaits an answer.
+  discarded: Int = 0,
+  attempts: List<ModelAttempt> = [],
+  advanced: Set<Int> = Set(),  // The attempts that got farther, by position.
+  succeeded: Set<Int> = Set(),
+}
+
+pub fn ModelBatch.is_confirmed(self) -> Bool { @held.size == @size }
+
+fn ModelBatch.is_sending(self) -> Bool { @attempts.last() is some(last) and last.is_open }
+
+fn ModelBatch.stop(edit self) {
+  if not @is_sending() { return }
+  @attempts[@attempts.size - 1].is_open = false
+  if @is_confirmed() { @succeeded.add(@attempts.size - 1) }
+  @discarded += @traveling.size
+  @traveling = Set()
+}
+
+fn ModelBatch.send(edit self, first: Int, last: Int) {
+  if @is_sending() and @attempts[@attempts.size - 1].bytes.any(byte => first <= byte <= last) {
+    @stop()
+  }
+
+  if not @is_sending() {
+    @attempts.push(ModelAttempt { bytes: Set(), kept: min(@held.size, first) })
+  }
+
+  latest = @attempts.size - 1
+  for byte in first..=last {
+    @sent += 1
+    if @seen.has(byte) { @resent += 1 } else { @advanced.add(latest) }
+    @seen.add(byte)
+    @attempts[latest].bytes.add(byte)
+    @traveling.add(byte)
+  }
+}
+
+fn ModelBatch.acknowledge(edit self, kept: Int) {
+  for byte in 0..@size {
+    if byte >= kept {
+      if @held.swap_remove(byte) { @discarded += 1 }
+      continue
+    }
+
+    // With no copy on its way, the server had one that was given up on, or one that wasn't logged.
+    has_arrived = @traveling.swap_remove(byte)
+    if not has_arrived and not @held.has(byte) and @seen.has(byte) { @discarded -= 1 }
+    if has_arrived and @held.has(byte) { @discarded += 1 }
+
+    @held.add(byte)
+    @seen.add(byte)
+  }
+
+  if not @attempts.is_empty() {
+    latest = @attempts.size - 1
+    @attempts[latest].kept = max(@attempts[latest].kept, kept)
+    if kept > 0 and @acks.all(earlier => earlier < kept) { @advanced.add(latest) }
+    if @is_confirmed() { @succeeded.add(latest) }
+  }
+
+  @acks.push(kept)
+  if @is_confirmed() { @stop() }
+}
+
+fn ModelBatch.abandon(edit self) {
+  @stop()
+  @discarded += @held.size
+  @held = Set()
+}
+
+// A copy on its way is a duplicate only for as long as the server has another.
+pub fn ModelBatch.wasted(self) -> Int { @discarded + @traveling.intersection(@held).size }
+
+pub fn ModelBatch.awaiting(self) -> Int { @traveling.difference(@held).size }
+
+fn ModelBatch.has_failed(self, at: Int) -> Bool {
+  not @attempts[at].is_open and not @succeeded.has(at)
+}
+
+// The attempts that have failed since one last got farther or succeeded.
+pub fn ModelBatch.stalls(self) -> List<ModelAttempt> {
+  var run = List<ModelAttempt>()
+  for at, attempt in @attempts {
+    if @advanced.has(at) or @succeeded.has(at) {
+      run.clear()
+    } else if @has_failed(at) {
+      run.push(attempt)
+    }
+  }
+
+  run
+}
+
+// How many of the latest stalls stopped at a place that none of them got past.
+pub fn ModelBatch.count_at_wall(self, rules: Rules) -> Int {
+  blur = rules.within else (@size / 100)
+  places = @stalls().last_items(4 * rules.stuck_after).map(stall => (stall.sent_to(), stall.kept))
+  places.count(
+    place => places.all(other => other.0 - place.0 <= blur and other.1 - place.1 <= blur)
+  )
+}
+
+pub fn ModelBatch.verdict(self, rules: Rules) -> Verdict {
+  if @is_confirmed() { return :confirmed }
+  if @count_at_wall(rules) >= rules.stuck_after { return :stuck }
+  if @stalls().size >= rules.stuck_after { return :repeating }
+  if @advanced.size >= 2 and any at in 0..@attempts.size { @has_failed(at) } {
+    :slow
+  } else {
+    :unfinished
+  }
+}
+
+pub data Model {
+  sizes: List<Int>,  // The size that the next line about each batch will give.
+  lines: List<Text> = [],
+  skipped: List<Int> = [],
+  named: Set<Int> = Set(),  // The batches on any line, even a skipped one.
+  batches: Map<Int, ModelBatch> = Map(),
+  replaced: List<(Int, ModelBatch)> = [],
+}
+
+pub fn Model.new(bulk: Bulk) -> Model { Model { sizes: List.filled(batch_count, bulk.size) } }
+
+pub fn Model.step(edit self, step: Step) {
+  match step {
+    :send(number, a, b) => @send(number, min(a, b), max(a, b))
+    :retry(number, a, b, times) => for _ in 0..times {
+      @step(:send(number, a, b))
+      @step(:disconnect)
+    }
+    :scatter(number, a, b, c) => for stop in [max(a, max(b, c)), a, b, c] {
+      @step(:retry(number, 0, stop, 1))
+    }
+    :ack(number, kept) => @acknowledge(number, position(kept, @sizes[number]))
+    :confirm(number) => @acknowledge(number, @sizes[number])
+    :disconnect => {
+      @lines.push("disconnect")
+      for number in @batches.keys() { @batches[number].stop() }
+    }
+    :resize(number, bulk) => @sizes[number] = bulk.size
+    :damaged(number, damage) => {
+      @named.add(number)
+      @skip(match damage {
+        :cut_short => "send {number} 0-"
+        :too_long => "ack {number} 5/4"
+        :bad_date => "2027-02-30 ack {number} 4/4"
+        :misspelled => "akc {number} 4/4"
+      })
+    }
+    :noise => @skip("no carrier")
+    :comment => @lines.push("# ack 0 4/4")
+  }
+}
+
+fn Model.skip(edit self, line: Str) {
+  @lines.push(line)
+  @skipped.push(@lines.size)
+}
+
+fn Model.send(edit self, number: Int, from: Offset, to: Offset) {
+  size = @sizes[number]
+  (first, last) = (position(from, size), position(to, size))
+  line = "send {number} {first}-{last}/{size}"
+  @named.add(number)
+  if size == 0 or not @admit(number, is_from_start: first == 0) { return @skip(line) }
+  @batches[number].send(first, last)
+  @lines.push(line)
+}
+
+fn Model.acknowledge(edit self, number: Int, kept: Int) {
+  size = @sizes[number]
+  line = "ack {number} {kept}/{size}"
+  @named.add(number)
+  if not @admit(number, is_from_start: kept == 0 and size > 0) { return @skip(line) }
+  @batches[number].acknowledge(kept)
+  @lines.push(line)
+}
+
+// Begins the batch if it's new or rebuilt, and returns whether a line about it can be used.
+fn Model.admit(edit self, number: Int, is_from_start: Bool) -> Bool {
+  if @batches.get(number) is some(known) {
+    if known.size == @sizes[number] { return true }
+    if not is_from_start { return false }
+
+    var earlier = copy known
+    earlier.abandon()
+    @replaced.push((number, earlier))
+  }
+
+  @batches[number] = ModelBatch { size: @sizes[number] }
+  true
+}
+
+pub fn Model.versions(self) -> List<ModelBatch> {
+  @batches.values() + @replaced.map(each => each.1)
+}
+
+pub fn Model.first_batch(self) -> Int { @named.keys().min() else 0 }
+
+// How the site stands. How current it is also depends on the first batch in the whole log.
+pub data Standing {
+  confirmed: List<Int>,
+  newest: Int?,
+  bytes_left: Int,
+  progress: Int,
+  resent: Int,
+}
+
+pub fn Model.standing(self) -> Standing {
+  versions = @versions()
+  Standing {
+    confirmed: @batches.keys().filter(number => @batches[number].is_confirmed()),
+    newest: @batches.keys().max(),
+    bytes_left: @batches.map((_, batch) => batch.size - batch.held.size).sum(),
+    progress: versions.sum(batch => batch.acks.max() else 0),
+    resent: versions.sum(batch => batch.resent),
+  }
+}
+
+pub fn Standing.current_through(self, first: Int) -> Int? {
+  @confirmed.filter(last => every number in first..last { @confirmed.has(number) }).max()
+}
+
+pub fn Standing.backlog(self, first: Int) -> Int {
+  newest = @newest else return 0
+  List.filled_by(newest + 1 - first, at => first + at).count(number => not @confirmed.has(number))
+}
