@@ -1,5 +1,7 @@
 // These tests run the real main on a simulated machine.
 import server/scenarios { CommandResult, run_command, start_command }
+import ./model { Bulk, Model, Step, Within }
+import ./model_report
 
 const stuck_log = "ack 1 10/10\n" + "send 2 0-49/90\ndisconnect\n".repeat(4) + "ack 3 10/10\n"
 
@@ -94,6 +96,29 @@ test "a reader that goes away ends the tool with 141" with scenarios {
     process = start_command("fine.log")
     process.close_output()
     expect process.wait_for_exit(1m) == 141
+  })
+}
+
+test "the whole report agrees with the model" (
+  steps: List<Step>,
+  bulk: Bulk,
+  is_strict: Bool,
+  within: Within?,
+) with scenarios {
+  var expected = Model.new(bulk)
+  for step in steps { expected.step(step) }
+  rules = Rules { stuck_after: if is_strict { 2 } else { 3 }, within }
+
+  var arguments = "--all"
+  if is_strict { arguments += " --stuck-after 2" }
+  if within is some(bytes) { arguments += " --within {bytes}" }
+  with_tool(() => {
+    result = run_command("{arguments} -", input: expected.lines.join("\n"))
+    printed = result.stdout.lines().map(line => line.words().list().join(" "))
+    expect printed.filter(line => line != "") == model_report.render(expected, rules)
+    expect result.stderr.lines().map(line => "{line.cut_text(": skipped: ").0}")
+      == expected.skipped.map(line => "syncs: -:{line}")
+    expect result.exit_code == if expected.skipped.is_empty() { 0 } else { 1 }
   })
 }
 

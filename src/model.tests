@@ -26,6 +26,14 @@ fn position(offset: Int, size: Int) -> Int {
 
 type Damage = cut_short | too_long | bad_date | misspelled
 
+// A day is drawn in any order, as from a clock that jumps, and dates just the next line.
+table Day      | stamp: Str                  | label: Str {
+  monday       | "2027-01-04"                | "2027-01-04"
+  monday_night | "2027-01-04T23:59:00-08:00" | "2027-01-04"
+  tuesday      | "2027-01-05T00:30:00+03:00" | "2027-01-05"
+  far_off      | "9999-12-31"                | "9999-12-31"
+}
+
 // `retry` and `scatter` send and disconnect several times over, so that batches often get stuck.
 // `resize` changes the size that later lines give, so they either rebuild the batch or are skipped.
 pub type Step =
@@ -39,8 +47,9 @@ pub type Step =
   | damaged(Number, Damage)
   | noise
   | comment
+  | date(Day)
 
-pub data ModelAttempt { bytes: Set<Int>, kept: Int, is_open: Bool = true }
+pub data ModelAttempt { line: Int, bytes: Set<Int>, kept: Int, is_open: Bool = true }
 
 pub fn ModelAttempt.sent_to(self) -> Int {
   (@bytes.keys().max() else panic("an attempt sends")) + 1
@@ -72,13 +81,13 @@ fn ModelBatch.stop(edit self) {
   @traveling = Set()
 }
 
-fn ModelBatch.send(edit self, first: Int, last: Int) {
+fn ModelBatch.send(edit self, first: Int, last: Int, line: Int) {
   if @is_sending() and @attempts[@attempts.size - 1].bytes.any(byte => first <= byte <= last) {
     @stop()
   }
 
   if not @is_sending() {
-    @attempts.push(ModelAttempt { bytes: Set(), kept: min(@held.size, first) })
+    @attempts.push(ModelAttempt { line, bytes: Set(), kept: min(@held.size, first) })
   }
 
   latest = @attempts.size - 1
@@ -167,9 +176,13 @@ pub fn ModelBatch.verdict(self, rules: Rules) -> Verdict {
   }
 }
 
+pub data UsedLine { line: Int, date: Text?, is_disconnect: Bool, after: Standing }
+
 pub data Model {
   sizes: List<Int>,  // The size that the next line about each batch will give.
   lines: List<Text> = [],
+  next_day: Day? = none,
+  used: List<UsedLine> = [],
   skipped: List<Int> = [],
   named: Set<Int> = Set(),  // The batches on any line, even a skipped one.
   batches: Map<Int, ModelBatch> = Map(),
@@ -191,8 +204,8 @@ pub fn Model.step(edit self, step: Step) {
     :ack(number, kept) => @acknowledge(number, position(kept, @sizes[number]))
     :confirm(number) => @acknowledge(number, @sizes[number])
     :disconnect => {
-      @lines.push("disconnect")
       for number in @batches.keys() { @batches[number].stop() }
+      @accept("disconnect")
     }
     :resize(number, bulk) => @sizes[number] = bulk.size
     :damaged(number, damage) => {
@@ -206,11 +219,27 @@ pub fn Model.step(edit self, step: Step) {
     }
     :noise => @skip("no carrier")
     :comment => @lines.push("# ack 0 4/4")
+    :date(day) => @next_day = day
   }
 }
 
+fn Model.write(edit self, line: Str) {
+  @lines.push(if @next_day.take() is some(day) { "{day.stamp} {line}" } else { "{line}" })
+}
+
+fn Model.accept(edit self, line: Str) {
+  date = @next_day.map(day => "{day.label}") else @used.last()?.date
+  @write(line)
+  @used.push(UsedLine {
+    line: @lines.size,
+    date,
+    is_disconnect: line == "disconnect",
+    after: @standing(),
+  })
+}
+
 fn Model.skip(edit self, line: Str) {
-  @lines.push(line)
+  @write(line)
   @skipped.push(@lines.size)
 }
 
@@ -220,8 +249,8 @@ fn Model.send(edit self, number: Int, from: Offset, to: Offset) {
   line = "send {number} {first}-{last}/{size}"
   @named.add(number)
   if size == 0 or not @admit(number, is_from_start: first == 0) { return @skip(line) }
-  @batches[number].send(first, last)
-  @lines.push(line)
+  @batches[number].send(first, last, @lines.size + 1)
+  @accept(line)
 }
 
 fn Model.acknowledge(edit self, number: Int, kept: Int) {
@@ -230,7 +259,7 @@ fn Model.acknowledge(edit self, number: Int, kept: Int) {
   @named.add(number)
   if not @admit(number, is_from_start: kept == 0 and size > 0) { return @skip(line) }
   @batches[number].acknowledge(kept)
-  @lines.push(line)
+  @accept(line)
 }
 
 // Begins the batch if it's new or rebuilt, and returns whether a line about it can be used.

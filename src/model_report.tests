@@ -1,0 +1,219 @@
+// The report that the model expects from `syncs --all -`, with no blank lines and no alignment.
+import ./model { Model, ModelBatch, UsedLine }
+import ./verdict { Rules, Verdict }
+
+pub fn render(site: Model, rules: Rules) -> List<Text> {
+  var lines: List<Text> = [
+    "Site Current through Newest Backlog Last heard Status",
+    overview_row(site, rules),
+    "== stdin ==",
+  ]
+
+  lines += details(site, rules)
+  lines + history(site)
+}
+
+fn or_none(batch: Int?) -> Text { batch.map(number => "{number}") else "none" }
+
+fn overview_row(site: Model, rules: Rules) -> Text {
+  standing = site.standing()
+  current = or_none(standing.current_through(site.first_batch()))
+  backlog = standing.backlog(site.first_batch()).with_noun("batch", "batches")
+  heard = site.used.last()?.date else "unknown"
+  row = "stdin {current} {or_none(standing.newest)} {backlog} {heard} {status(site, rules)}"
+  if site.skipped.is_empty() { return row }
+  "{row} ({site.skipped.size.with_noun("line", "lines")} skipped)"
+}
+
+fn status(site: Model, rules: Rules) -> Text {
+  if site.batches.is_empty() { return "no batches in the log" }
+  for wanted in [Verdict.stuck, :repeating, :slow, :unfinished] {
+    if wanted is :unfinished and gaps(site).first() is some((first, last)) {
+      return "{name_run(first, last)}: not in the log"
+    }
+
+    found = site.batches.keys().filter(number => site.batches[number].verdict(rules) == wanted)
+    if found.min() is some(number) { return "batch {number}: {wanted.label}" }
+  }
+
+  "all confirmed"
+}
+
+// The first and last of each run of batches that no usable line names.
+fn gaps(site: Model) -> List<(Int, Int)> {
+  var runs = List<(Int, Int)>()
+  newest = site.standing().newest else return runs
+  for number in site.first_batch()..newest {
+    if site.batches.has(number) { continue }
+    if runs.last() is some((_, last)) and last == number - 1 {
+      runs[runs.size - 1].1 = number
+    } else {
+      runs.push((number, number))
+    }
+  }
+
+  runs
+}
+
+fn name_run(first: Int, last: Int) -> Text {
+  if first == last { "batch {first}" } else { "batches {first} to {last}" }
+}
+
+fn cells(numbers: [Int]) -> Text { numbers.map(number => number.with_commas()).join(" ") }
+
+fn details(site: Model, rules: Rules) -> List<Text> {
+  newest = site.standing().newest else return ["The log names no batches."]
+  disconnects = site.used.count(each => each.is_disconnect).with_noun("disconnect", "disconnects")
+  var lines: List<Text> = [
+    "The log covers {name_run(site.first_batch(), newest)}, with {disconnects}.",
+  ]
+  for (first, last) in gaps(site) {
+    opening = if first == site.first_batch() { "No usable line" } else { "It never" }
+    lines.push("{opening} mentions {name_run(first, last)}.")
+  }
+
+  lines.push(totals(site.versions()))
+  lines.push("Batch Size Kept Sent Resent Discarded Attempts Verdict")
+  numbers = site.batches.keys().sorted()
+  for number in numbers {
+    batch = site.batches[number]
+    counts = cells([
+      batch.size,
+      batch.held.size,
+      batch.sent,
+      batch.resent,
+      batch.wasted(),
+      batch.attempts.size,
+    ])
+    lines.push("{number} {counts} {batch.verdict(rules).label}")
+  }
+
+  lines + numbers.flat_map(number => explanation(site, number, rules))
+}
+
+fn totals(batches: [ModelBatch]) -> Text {
+  sent = batches.sum(batch => batch.sent)
+  resent = batches.sum(batch => batch.resent)
+  unlogged = batches.sum(batch => batch.seen.size) - (sent - resent)
+  awaiting = batches.sum(batch => batch.awaiting())
+
+  var text = "Bytes sent: {sent.with_commas()} ({resent.with_commas()} resent)"
+  if unlogged != 0 {
+    text += ", and {unlogged.with_commas()} that the log doesn't show"
+  }
+
+  text += ". Kept: {batches.sum(batch => batch.held.size).with_commas()}."
+  text += " Discarded: {batches.sum(batch => batch.wasted()).with_commas()}."
+  if awaiting != 0 { text += " Awaiting an answer: {awaiting.with_commas()}." }
+  text
+}
+
+fn explanation(site: Model, number: Int, rules: Rules) -> List<Text> {
+  batch = site.batches[number]
+  var lines: List<Text> = match batch.verdict(rules) {
+    :confirmed => return []
+    :unfinished => ["Batch {number} is unfinished, and it's too early to say why."]
+    :slow => explain_slow(number, batch)
+    :repeating | :stuck => explain_stalls(site, number, rules)
+  }
+
+  var dropped = 0
+  for at in 1..batch.acks.size { dropped += max(batch.acks[at - 1] - batch.acks[at], 0) }
+  if dropped > 0 {
+    amount = dropped.with_noun("byte", "bytes")
+    lines.push("The server dropped at least {amount} that it had acknowledged.")
+  }
+
+  lines
+}
+
+fn explain_slow(number: Int, batch: ModelBatch) -> List<Text> {
+  var lines: List<Text> = [
+    "Batch {number} is slow, as on a weak link.",
+    "{batch.advanced.size} of its {batch.attempts.size} attempts got farther than any before.",
+  ]
+
+  stalled = batch.stalls().size
+  if stalled > 0 {
+    lines.push("Since then, {stalled} failed without getting farther.")
+  }
+
+  lines
+}
+
+fn explain_stalls(site: Model, number: Int, rules: Rules) -> List<Text> {
+  batch = site.batches[number]
+  stalls = batch.stalls()
+  recent = stalls.last_items(4 * rules.stuck_after)
+  sent = recent.map(stall => stall.sent_to()).sorted()
+  kept = recent.map(stall => stall.kept).sorted()
+  since =
+    "Since line {stalls[0].line}, {stalls.size} attempts have failed without getting any farther."
+  if batch.verdict(rules) is :repeating {
+    return [
+      "Batch {number} is getting nowhere, but fails at different places, as on a weak link.",
+      since,
+      "The last {recent.size} broke off at byte {spread(sent)}, with {spread(kept)} kept.",
+    ]
+  }
+
+  last = recent.size - 1
+  meanwhile = site.used.filter(each => recent[0].line <= each.line <= recent[last].line)
+  [
+    "Batch {number} is stuck at byte {sent[last]}, with {kept[last]} kept.",
+    since,
+    "{batch.count_at_wall(rules)} of the last {recent.size} broke off there, and none got past it.",
+    if meanwhile.any(each => each.after.progress > meanwhile[0].after.progress) {
+      "Other batches made progress meanwhile, so suspect this batch and not the link."
+    } else {
+      "No other batch made progress meanwhile, so a link that's down could look the same."
+    },
+  ]
+}
+
+fn spread(sorted: [Int]) -> Text {
+  (low, high) = (sorted[0], sorted[sorted.size - 1])
+  if low == high { "{low}" } else { "{low} to {high}" }
+}
+
+// The first and last of the used lines in each row of the history, by position.
+fn periods(used: [UsedLine]) -> List<(Int, Int)> {
+  var found = List<(Int, Int)>(), start = 0
+  for at, each in used {
+    ends_connection = each.date is none and each.is_disconnect
+    if at + 1 == used.size or used[at + 1].date != each.date or ends_connection {
+      found.push((start, at))
+      start = at + 1
+    }
+  }
+
+  found
+}
+
+fn history(site: Model) -> List<Text> {
+  if site.used.is_empty() { return [] }
+
+  var lines: List<Text> = [
+    "Backlog history",
+    "When Current through Progress Resent Disconnects Bytes left Backlog",
+  ]
+  for (from, to) in periods(site.used) {
+    (first, last) = (site.used[from], site.used[to])
+    before = site.used.get(from - 1)?.after
+    span = if from == to { "line {last.line}" } else { "lines {first.line}-{last.line}" }
+    backlog = last.after.backlog(site.first_batch())
+    counts = cells([
+      last.after.progress - (before?.progress else 0),
+      last.after.resent - (before?.resent else 0),
+      site.used[from..to + 1].count(each => each.is_disconnect),
+      last.after.bytes_left,
+      backlog,
+    ])
+
+    current = or_none(last.after.current_through(site.first_batch()))
+    row = "{last.date else span} {current} {counts} {"#".repeat(backlog)}"
+    lines.push(row.trim())
+  }
+
+  lines
+}
