@@ -14,6 +14,8 @@ pub type Replay {
   claim @history.ends_with(@site)
 
 fn Replay.record(edit self, entry: Entry, line: Size) {
+  proved require if entry.event.batch() is some(batch) { batch >= @site.first_batch() }
+
   // An entry is either used, or listed as skipped and changes nothing else.
   spec is_skipped = (old @site).conflicts_with(entry.event)
   claim (old @skipped).is_prefix_of(@skipped)
@@ -21,6 +23,8 @@ fn Replay.record(edit self, entry: Entry, line: Size) {
   claim if is_skipped {
     @skipped.last()?.line == line and identical(@site, old @site) and @history == old @history
   }
+
+  claim Site.record.calls.size == 1 and Site.record(event: entry.event, line: line) called
 
   // The history's progress grows only by newly acknowledged bytes, and only in its last row.
   spec gain = if is_skipped { 0 } else { (old @site).gain_from(entry.event) }
@@ -118,8 +122,9 @@ pub fn Reader.replay(self, name: Str) -> Replay {
 
   claim result.site.first_batch() == (@lowest_batch() else 0)
 
-  // No entry is left out, and no skipped line is forgotten.
+  // No entry is left out or repeated, and no skipped line is forgotten.
   claim every each in @entries { Replay.record(entry: each.1, line: each.0) called }
+  claim Replay.record.calls.size == @entries.size
   claim every each in @skipped { lists(result.skipped, each.line) }
 
   // The history's rows add up to the site's progress.

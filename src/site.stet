@@ -147,6 +147,8 @@ fn Site.effort_after_ack(self, ack: Ack) -> Effort {
 }
 
 pub fn Site.record(edit self, event: Event, line: Size) {
+  proved require if event.batch() is some(batch) { batch >= @first_batch() }
+
   claim fails == (old self).conflicts_with(event)
   claim if fails { identical(self, old self) }
   claim @first_batch() == (old self).first_batch()
