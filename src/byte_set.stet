@@ -89,6 +89,7 @@ pub proof fn count_after_adding(was: ByteSet, now: ByteSet, start: Int, end: Int
   claim now.members_between(0, limit)
     == was.members_between(0, limit) + end - start - was.members_between(start, end)
 
+  // The count splits into the bytes before the new ones, among them and after them.
   prove now.members_between(0, start) == was.members_between(0, start)
   prove now.members_between(start, end) == end - start
   prove now.members_between(end, limit) == was.members_between(end, limit)

@@ -221,7 +221,7 @@ pub fn Effort.disconnect(edit self) {
   claim @progress == old @progress and @kept == old @kept and @size == old @size
   claim @advances() == (old self).advances() and not @has_open_attempt()
   claim @ever_sent == old @ever_sent
-  claim @is_cut_off(old self)
+  claim @is_cut_off(old self) and total_resent(@attempts) == total_resent(old @attempts)
 
   @end_attempt(:disconnected)
 }

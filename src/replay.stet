@@ -135,7 +135,6 @@ pub fn Reader.replay(self, name: Str) -> Replay {
   var replayed = Replay { name, site: Site.new(@lowest_batch() else 0), skipped: @skipped }
   for at, (line, entry) in @entries {
     invariant replayed.site.first_batch() == (@lowest_batch() else 0)
-    invariant @skipped.is_prefix_of(replayed.skipped)
     invariant every batch: Int {
       if site.is_kept_whole(replayed.site.efforts, batch) {
         ends_confirmed(@entries[..at], replayed.skipped, batch)

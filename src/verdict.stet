@@ -163,8 +163,7 @@ pub fn judge(effort: Effort, rules: Rules) -> Verdict {
     }
   }
 
-  // A weak link isn't blamed on the batch: one that never failed twice at the same place isn't
-  // stuck.
+  // A weak link isn't blamed on the batch: it's stuck only if two failures were at the same place.
   claim if result is :stuck {
     any later in 0..attempts.size {
       any earlier in 0..later {
@@ -197,22 +196,5 @@ proof fn two_at_one_place(attempts: [Attempt], tolerance: Int) {
           and keeps_up_with(attempts[later], attempts[earlier], tolerance)
       }
     }
-  }
-
-  two_pass(attempts, attempt => every other in attempts {
-    keeps_up_with(attempt, other, tolerance)
-  })
-}
-
-proof fn two_pass(attempts: [Attempt], passes: fn(Attempt) -> Bool) {
-  claim if attempts.count(passes) >= 2 {
-    any later in 0..attempts.size {
-      any earlier in 0..later { passes(attempts[earlier]) and passes(attempts[later]) }
-    }
-  }
-
-  if attempts.size > 0 {
-    two_pass(attempts[..attempts.size - 1], passes)
-    count_range(attempts[..attempts.size - 1], passes)
   }
 }
