@@ -15,6 +15,9 @@
   is, until the line is mended. That seemed safer than the reverse.
 - **Is a byte progress if it was lost, sent again and then kept?** It counts once, when the server
   first acknowledges it. Sending it again adds nothing, and neither does a second acknowledgment.
+- **Is a rebuilt batch new data?** It's taken to be, so its bytes count as progress again and not as
+  resent. A line from byte 0 whose size is damaged looks just the same, and the log can't tell them
+  apart.
 - **How many attempts are "repeated", and how near is "the same place"?** Three, and within 1% of the
   batch's size but no more than 65,536 bytes. Both are guesses, so both have an option.
 
@@ -30,7 +33,7 @@
 
 ## Other rules
 - The order of the lines decides everything. A date only labels a row of the history, as the clinic
-  wrote it, and a line with no date has the one before's. "Last heard" is the last date in the log.
+  wrote it, and a line with no date has the one before's. "Last heard" is the last usable line's date.
 - The history has a row for each day with an event, or for each connection until a date appears.
 - A site is named by its log's path, without `.log`.
 - The overview names the batch with the worst verdict, and of those the earliest. Batches missing from
@@ -38,6 +41,7 @@
 - A lower acknowledgment means that the server dropped bytes, even of a confirmed batch. The site then
   stops being current through that batch.
 - An acknowledgment counts for the batch's latest attempt, even after its disconnect.
+- An acknowledgment answers only for bytes that were sent before it.
 - The server is believed when it acknowledges bytes that the log doesn't show being sent. The report
   counts them separately.
 - Sending a confirmed batch again counts as resent, and never as a failure.

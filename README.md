@@ -43,7 +43,8 @@ oldest first. A line may begin with a date or a timestamp, and `#` starts a comm
   lost on the way, duplicates, or dropped by the server after it acknowledged them.
 - An **attempt** fails at a disconnect, or when the client goes back over bytes that it sent in that
   attempt. It **gets farther** if it sends a new byte, or the server keeps more than it ever has.
-- The **backlog** is the unconfirmed batches from the log's lowest number to its highest.
+- The **backlog** is the unconfirmed batches from the log's lowest number to its highest. The
+  lowest may be on a line that was skipped.
 
 | Verdict | When |
 |-|-|
@@ -54,15 +55,40 @@ oldest first. A line may begin with a date or a timestamp, and `#` starts a comm
 
 ## What's proved, and what's tested
 
-Proved, for any sends and acknowledgments:
-- A send never adds to a batch's progress or to what's kept, and its resent count is exact. Sending
-  only old bytes never counts as getting farther. A batch's progress is its highest acknowledgment.
-- Every batch from the log's first to the one that a site is current through is wholly kept, and the
-  next one isn't. The bytes in its backlog are the sum of what isn't kept.
-- A batch is stuck only if its last three finished attempts (or `--stuck-after`) all failed without
-  getting farther. An unconfirmed batch is stuck if it has had that many attempts or more since it
-  last got farther, and every one of them failed at exactly the same place.
+The proofs start from each line as it was parsed, and stop at the numbers and verdicts that the
+report is made from. They cover the runs that finish, and don't rule out a panic.
 
-Only tested: reading the log, finding its first batch, passing each line to its batch, where attempts
-begin and end, discarded bytes, the tolerance for "the same place", the other verdicts, the
-history, and the printed report. Most of the counts and the verdicts are compared with a model that follows every byte.
+Proved, for any log:
+- **Progress.** Only an acknowledgment adds to a site's progress, and only by the bytes that no earlier
+  one covered. A batch that's rebuilt with another size counts afresh. The history's latest row gains
+  just those bytes, its earlier rows never change, and its rows add up to the site's progress.
+- **Being current.** No batch that a line names is below the log's first. Every batch from there to the
+  one that a site is current through was acknowledged in full, and no usable line acknowledged less of
+  it afterward. The next batch isn't wholly kept.
+- **What a line changes.** Each parsed line is applied once. A send or an acknowledgment changes only
+  its own batch, and a disconnect ends every open attempt. Neither a send nor a disconnect confirms a
+  batch.
+- **Attempts.** A send begins one just when none is open, or when it repeats a byte of the open one. An
+  attempt gets farther just when it sends a new byte, or the server keeps more than it ever has.
+- **STUCK.** A batch is stuck only if its last three finished attempts (or `--stuck-after`) all failed
+  without getting farther. After such a run, an unconfirmed batch is STUCK or "weak link, repeating"
+  exactly as the table above says, with the default tolerance or `--within`. One that never failed twice
+  at the same place isn't stuck.
+- **Bytes.** A batch's sent and resent counts are exact. Its discarded bytes are its resent ones, plus
+  each byte that was sent and is neither kept nor awaiting an answer, so they're never negative. The
+  bytes in a site's backlog are the sum of what isn't kept.
+- **Skipped lines.** A line that the parser refuses is put on the list of skipped lines. So is one that
+  changes a batch's size without starting it again, and that changes nothing else.
+
+Only tested:
+- Parsing a line, and finding the batch that a skipped line names.
+- The number of batches in the backlog, and which are missing from the log.
+- Where the history's rows begin and end, and their Resent and Disconnects columns.
+- "Slow" against "unfinished", the evidence for each verdict, and which batch the overview names.
+- The options, the exit code, adding up a site's byte counts, and all printing, including that of the
+  skipped lines.
+
+On generated logs, the whole `--all` report is compared with that of a model that follows every byte.
+Those logs have up to four batches of up to 200 bytes, with rebuilt batches, damaged lines, dates that
+jump, `--within` and `--stuck-after`. `--batch`, the shorter report, several sites and large numbers are
+tested by examples.
