@@ -56,3 +56,11 @@ test "a line that was cut short can't confirm a batch" {
   expect site.play(each("ack 1 100/100", "ack 1 0/0")) fails SizeChanged { batch: 1, size: 1000 }
   expect site.backlog() == Backlog { batches: 1, bytes: 1000 }
 }
+
+test "a line that was cut off in its size doesn't turn resent bytes into progress" {
+  var site = Site.new(1)
+  site.play("send 1 0-499/1000; ack 1 500/1000; disconnect")
+  site.play(each("ack 1 0/10", "send 1 0-49/100"))
+  site.play("send 1 0-499/1000; ack 1 500/1000")
+  expect site.progress == 500 and site.resent == 500
+}
