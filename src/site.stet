@@ -37,6 +37,10 @@ pub type Site {
     == @efforts.values().sum(effort => total_resent(effort.attempts))
       + @replaced.sum(each => total_resent(each.effort.attempts))
   claim every each in @replaced { each.effort.kept == 0 and not each.effort.has_open_attempt() }
+  // No version of a batch has a second effort, in which its bytes would count again.
+  claim every each in @replaced {
+    @efforts.get(each.batch) is some(latest) and latest.size != each.effort.size
+  }
   // A disconnect will reach every open attempt.
   claim every batch, effort in @efforts {
     if effort.has_open_attempt() { @on_connection.has(batch) }

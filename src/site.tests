@@ -64,3 +64,23 @@ test "a line that was cut off in its size doesn't turn resent bytes into progres
   site.play("send 1 0-499/1000; ack 1 500/1000")
   expect site.progress == 500 and site.resent == 500
 }
+
+type Small = Int where 0 <= it <= 3
+
+// A byte is known by its batch, that batch's size and its position, however the lines are ordered.
+test "no byte is new or is progress twice" (lines: List<(Bool, Small, Small, Bool)>) {
+  var site = Site.new(0), seen = Set<(Int, Int, Int)>(), kept = Set<(Int, Int, Int)>(), resent = 0
+  for (is_other_batch, extra_size, count, is_send) in lines {
+    (batch, size) = (Int(is_other_batch), 4 + extra_size)
+    line = if is_send { "send {batch} 0-{count}/{size}" } else { "ack {batch} {count}/{size}" }
+    site.play(line) catch SizeChanged { .. } { continue }
+
+    for at in 0..count + Int(is_send) {
+      if is_send and seen.has((batch, size, at)) { resent += 1 }
+      if not is_send { kept.add((batch, size, at)) }
+      seen.add((batch, size, at))
+    }
+
+    expect site.progress == kept.size and site.resent == resent
+  }
+}
