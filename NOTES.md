@@ -50,7 +50,8 @@
 - A stuck batch is blamed, and the link cleared, only if another batch made progress between the
   failures that were compared.
 - A batch that starts again from byte 0 with another size has been rebuilt. It begins a new effort, and
-  all of the old one counts as discarded. Any other line that changes a size is skipped.
+  all of the old one counts as discarded. If it has had that size before, that effort goes on, with
+  nothing kept. Any other line that changes a size is skipped.
 - A skipped line names a batch if it has a number after `send` or `ack`, or before a word with a slash.
   It can only lower the log's first batch: it doesn't raise the newest, and its date isn't used.
 - A line with a number above 2^56 is skipped.

@@ -60,7 +60,7 @@ report is made from. They cover the runs that finish, and don't rule out a panic
 
 Proved, for any log:
 - **Progress.** Only an acknowledgment adds to a site's progress, and only by the bytes that no earlier
-  one covered. A batch that's rebuilt with another size counts afresh. The history's latest row gains
+  one covered. A batch counts afresh only with a size that it never had before. The history's latest row gains
   just those bytes, its earlier rows never change, and its rows add up to the site's progress.
 - **Being current.** No batch that a line names is below the log's first. Every batch from there to the
   one that a site is current through was acknowledged in full, and no usable line acknowledged less of

@@ -10,10 +10,15 @@ import ./wording { bytes, number }
 pub fn render(state: Site, batch: BatchNumber, rules: Rules) -> Text {
   latest = state.efforts.get(batch) else return "The log never mentions batch {batch}.\n"
   var text = ""
-  for earlier in state.replaced {
-    if earlier.batch != batch { continue }
-    text += "An earlier version of batch {batch} had {bytes(earlier.effort.size)}.\n"
-    text += attempt_table(earlier.effort) + "\n"
+  others = state.replaced.filter_map((version, effort) => if version.batch == batch {
+    effort
+  } else {
+    none
+  })
+
+  for earlier in others.sorted_by(effort => effort.attempts.first()?.line else 0) {
+    text += "An earlier version of batch {batch} had {bytes(earlier.size)}.\n"
+    text += attempt_table(earlier) + "\n"
   }
 
   text += "Batch {batch} has {bytes(latest.size)}.\n" + attempt_table(latest)

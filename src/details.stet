@@ -29,7 +29,7 @@ pub fn render(state: Site, rules: Rules, lists_all: Bool) -> Text {
 }
 
 fn describe_totals(state: Site) -> Text {
-  efforts = state.efforts.values() + state.replaced.map(each => each.effort)
+  efforts = state.efforts.values() + state.replaced.values()
   sent = efforts.sum(effort => effort.sent())
   kept = efforts.sum(effort => i128(effort.kept))
   discarded = efforts.sum(effort => effort.discarded())
@@ -113,9 +113,8 @@ fn explain_stuck(state: Site, batch: Size, effort: Effort, rules: Rules) -> List
   place = verdict.farthest_place(recent)
   reached = verdict.count_reaching(recent, place, rules.tolerance(effort.size))
 
-  // Any progress between this batch's stalls is another's. Progress after them is no evidence,
-  // since the link may only just have come back.
-  evidence = if state.has_progress_between(recent[0].line, recent[recent.size - 1].line) {
+  // Progress after the stalls is no evidence, since the link may only just have come back.
+  evidence = if state.has_other_progress(batch, recent[0].line, recent[recent.size - 1].line) {
     "Other batches made progress meanwhile, so suspect this batch and not the link."
   } else {
     "No other batch made progress meanwhile, so a link that's down could look the same."

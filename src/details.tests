@@ -47,6 +47,13 @@ test "a stuck batch says where, and whether the link carried anything else" {
   expect explanation(failures + "ack 3 5/5;" + retry)[3].starts_with("Other batches made progress")
 }
 
+test "a batch's failures outlast another version of it, whose progress doesn't clear the link" {
+  failure = "send 1 0-49/90; disconnect;"
+  lines = explanation(failure.repeat(2) + "send 1 0-4/9; ack 1 5/9;" + failure.repeat(2))
+  expect lines[0] == "Batch 1 is stuck at byte 50, with 0 kept."
+  expect lines[3].starts_with("No other batch")
+}
+
 test "a repeating batch says where it failed, and what the server dropped" {
   retries = [29, 9, 19].map(last => "ack 1 0/90; send 1 0-{last}/90; disconnect;").join("")
   expect explanation("send 1 0-49/90; ack 1 40/90; disconnect;" + retries) == [

@@ -64,6 +64,7 @@ pub data ModelBatch {
   held: Set<Int> = Set(),       // The bytes that the server has a copy of.
   traveling: Set<Int> = Set(),  // The bytes of which a copy awaits an answer.
   discarded: Int = 0,
+  dropped: Int = 0,
   attempts: List<ModelAttempt> = [],
   advanced: Set<Int> = Set(),  // The attempts that got farther, by position.
   succeeded: Set<Int> = Set(),
@@ -103,7 +104,11 @@ fn ModelBatch.send(edit self, first: Int, last: Int, line: Int) {
 fn ModelBatch.acknowledge(edit self, kept: Int) {
   for byte in 0..@size {
     if byte >= kept {
-      if @held.swap_remove(byte) { @discarded += 1 }
+      if @held.swap_remove(byte) {
+        @discarded += 1
+        @dropped += 1
+      }
+
       continue
     }
 
@@ -176,7 +181,9 @@ pub fn ModelBatch.verdict(self, rules: Rules) -> Verdict {
   }
 }
 
-pub data UsedLine { line: Int, date: Text?, is_disconnect: Bool, after: Standing }
+pub data UsedLine { line: Int, date: Text?, batch: Int?, after: Standing }
+
+pub fn UsedLine.is_disconnect(self) -> Bool { @batch is none }
 
 pub data Model {
   sizes: List<Int>,  // The size that the next line about each batch will give.
@@ -205,7 +212,7 @@ pub fn Model.step(edit self, step: Step) {
     :confirm(number) => @acknowledge(number, @sizes[number])
     :disconnect => {
       for number in @batches.keys() { @batches[number].stop() }
-      @accept("disconnect")
+      @accept("disconnect", none)
     }
     :resize(number, bulk) => @sizes[number] = bulk.size
     :damaged(number, damage) => {
@@ -227,15 +234,10 @@ fn Model.write(edit self, line: Str) {
   @lines.push(if @next_day.take() is some(day) { "{day.stamp} {line}" } else { "{line}" })
 }
 
-fn Model.accept(edit self, line: Str) {
+fn Model.accept(edit self, line: Str, batch: Int?) {
   date = @next_day.map(day => "{day.label}") else @used.last()?.date
   @write(line)
-  @used.push(UsedLine {
-    line: @lines.size,
-    date,
-    is_disconnect: line == "disconnect",
-    after: @standing(),
-  })
+  @used.push(UsedLine { line: @lines.size, date, batch, after: @standing() })
 }
 
 fn Model.skip(edit self, line: Str) {
@@ -250,7 +252,7 @@ fn Model.send(edit self, number: Int, from: Offset, to: Offset) {
   @named.add(number)
   if size == 0 or not @admit(number, is_from_start: first == 0) { return @skip(line) }
   @batches[number].send(first, last, @lines.size + 1)
-  @accept(line)
+  @accept(line, number)
 }
 
 fn Model.acknowledge(edit self, number: Int, kept: Int) {
@@ -259,7 +261,7 @@ fn Model.acknowledge(edit self, number: Int, kept: Int) {
   @named.add(number)
   if not @admit(number, is_from_start: kept == 0 and size > 0) { return @skip(line) }
   @batches[number].acknowledge(kept)
-  @accept(line)
+  @accept(line, number)
 }
 
 // Begins the batch if it's new or rebuilt, and returns whether a line about it can be used.
@@ -273,7 +275,9 @@ fn Model.admit(edit self, number: Int, is_from_start: Bool) -> Bool {
     @replaced.push((number, earlier))
   }
 
-  @batches[number] = ModelBatch { size: @sizes[number] }
+  size = @sizes[number]
+  same = @replaced.find_where(((other, batch)) => other == number and batch.size == size)
+  @batches[number] = if same is some(at) { @replaced.remove(at).1 } else { ModelBatch { size } }
   true
 }
 

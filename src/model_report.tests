@@ -63,7 +63,7 @@ fn cells(numbers: [Int]) -> Text { numbers.map(number => number.with_commas()).j
 
 fn details(site: Model, rules: Rules) -> List<Text> {
   newest = site.standing().newest else return ["The log names no batches."]
-  disconnects = site.used.count(each => each.is_disconnect).with_noun("disconnect", "disconnects")
+  disconnects = site.used.count(each => each.is_disconnect()).with_noun("disconnect", "disconnects")
   var lines: List<Text> = [
     "The log covers {name_run(site.first_batch(), newest)}, with {disconnects}.",
   ]
@@ -117,10 +117,8 @@ fn explanation(site: Model, number: Int, rules: Rules) -> List<Text> {
     :repeating | :stuck => explain_stalls(site, number, rules)
   }
 
-  var dropped = 0
-  for at in 1..batch.acks.size { dropped += max(batch.acks[at - 1] - batch.acks[at], 0) }
-  if dropped > 0 {
-    amount = dropped.with_noun("byte", "bytes")
+  if batch.dropped > 0 {
+    amount = batch.dropped.with_noun("byte", "bytes")
     lines.push("The server dropped at least {amount} that it had acknowledged.")
   }
 
@@ -159,11 +157,16 @@ fn explain_stalls(site: Model, number: Int, rules: Rules) -> List<Text> {
 
   last = recent.size - 1
   meanwhile = site.used.filter(each => recent[0].line <= each.line <= recent[last].line)
+  has_other_gain = any at in 1..meanwhile.size {
+    meanwhile[at].batch != number
+      and meanwhile[at].after.progress > meanwhile[at - 1].after.progress
+  }
+
   [
     "Batch {number} is stuck at byte {sent[last]}, with {kept[last]} kept.",
     since,
     "{batch.count_at_wall(rules)} of the last {recent.size} broke off there, and none got past it.",
-    if meanwhile.any(each => each.after.progress > meanwhile[0].after.progress) {
+    if has_other_gain {
       "Other batches made progress meanwhile, so suspect this batch and not the link."
     } else {
       "No other batch made progress meanwhile, so a link that's down could look the same."
@@ -180,7 +183,7 @@ fn spread(sorted: [Int]) -> Text {
 fn periods(used: [UsedLine]) -> List<(Int, Int)> {
   var found = List<(Int, Int)>(), start = 0
   for at, each in used {
-    ends_connection = each.date is none and each.is_disconnect
+    ends_connection = each.date is none and each.is_disconnect()
     if at + 1 == used.size or used[at + 1].date != each.date or ends_connection {
       found.push((start, at))
       start = at + 1
@@ -205,7 +208,7 @@ fn history(site: Model) -> List<Text> {
     counts = cells([
       last.after.progress - (before?.progress else 0),
       last.after.resent - (before?.resent else 0),
-      site.used[from..to + 1].count(each => each.is_disconnect),
+      site.used[from..to + 1].count(each => each.is_disconnect()),
       last.after.bytes_left,
       backlog,
     ])

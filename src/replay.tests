@@ -24,8 +24,11 @@ fn compare(expected: Model, rules: Rules) {
     expect verdict.judge(effort, rules) == batch.verdict(rules)
   }
 
-  expect state.replaced.map(each => (Int(each.batch), each.effort.discarded()))
-    == expected.replaced.map(((number, batch)) => (number, i128(batch.wasted())))
+  expect state.replaced.size == expected.replaced.size
+  for (number, batch) in expected.replaced {
+    expect state.replaced[site.Version { batch: number, size: batch.size }].discarded()
+      == batch.wasted()
+  }
 }
 
 test "a replay agrees with the model after every step" (

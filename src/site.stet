@@ -10,17 +10,21 @@ pub data SizeChanged { batch: BatchNumber, size: Size }
 // bytes.
 pub data Backlog { batches: Int, bytes: Total }
 
-// An effort that ended because the clinic built its batch again, with another size.
-pub data Replaced { batch: BatchNumber, effort: Effort }
+// A clinic may build a batch again. Only its size tells one version from another.
+pub data Version { batch: BatchNumber, size: Size }
+
+// A line on which a batch made progress.
+data Gain { line: Size, batch: BatchNumber }
 
 pub type Site {
   pub readonly newest_batch: BatchNumber? = none,
   pub readonly efforts: Map<BatchNumber, Effort> = Map(),
-  pub readonly replaced: List<Replaced> = [],
+  // The efforts at each batch's other versions.
+  pub readonly replaced: Map<Version, Effort> = Map(),
   pub readonly progress: Total = 0,
   pub readonly resent: Total = 0,
   pub readonly disconnects: Int = 0,
-  progress_lines: List<Size> = [],  // The lines on which any batch made progress, in order.
+  gains: List<Gain> = [],
   confirmed: Confirmations,
   bytes_left: Total = 0,
   on_connection: Set<BatchNumber> = Set(),  // The batches that were sent since the last disconnect.
@@ -32,14 +36,16 @@ pub type Site {
   // A site's totals are those of its efforts, including the ones that were replaced.
   claim @progress
     == @efforts.values().sum(effort => effort.progress)
-      + @replaced.sum(each => each.effort.progress)
+      + @replaced.values().sum(effort => effort.progress)
   claim @resent
     == @efforts.values().sum(effort => total_resent(effort.attempts))
-      + @replaced.sum(each => total_resent(each.effort.attempts))
-  claim every each in @replaced { each.effort.kept == 0 and not each.effort.has_open_attempt() }
+      + @replaced.values().sum(effort => total_resent(effort.attempts))
+  claim every version, effort in @replaced {
+    effort.size == version.size and effort.kept == 0 and not effort.has_open_attempt()
+  }
   // No version of a batch has a second effort, in which its bytes would count again.
-  claim every each in @replaced {
-    @efforts.get(each.batch) is some(latest) and latest.size != each.effort.size
+  claim every version, _ in @replaced {
+    @efforts.get(version.batch) is some(latest) and latest.size != version.size
   }
   // A disconnect will reach every open attempt.
   claim every batch, effort in @efforts {
@@ -91,9 +97,9 @@ pub fn Site.missing_batches(self) -> List<(Int, Int)> {
   runs
 }
 
-pub fn Site.has_progress_between(self, after_line: Size, before_line: Size) -> Bool {
-  next = @progress_lines.partition_point(line => line <= after_line)
-  next < @progress_lines.size and @progress_lines[next] < before_line
+pub fn Site.has_other_progress(self, batch: BatchNumber, after: Size, before: Size) -> Bool {
+  later = @gains[@gains.partition_point(gain => gain.line <= after)..]
+  later.first_where(gain => gain.batch != batch) is some(next) and next.line < before
 }
 
 // The event gives a known batch another size, without starting it again from its first byte.
@@ -113,6 +119,8 @@ spec fn Site.has_other_size(self, batch: BatchNumber, size: Size) -> Bool {
 pub spec fn Site.gain_from(self, event: Event) -> Int {
   :ack(ack) = event else return 0
   if @efforts.get(ack.batch) is some(effort) and effort.size == ack.size {
+    max(ack.kept - effort.progress, 0)
+  } else if @replaced.get(Version { batch: ack.batch, size: ack.size }) is some(effort) {
     max(ack.kept - effort.progress, 0)
   } else {
     ack.kept
@@ -134,7 +142,7 @@ fn Site.effort_or_new(self, batch: BatchNumber, size: Size) -> Effort {
   if @efforts.get(batch) is some(effort) and effort.size == size {
     effort
   } else {
-    Effort.new(size)
+    @replaced.get(Version { batch, size }) else Effort.new(size)
   }
 }
 
@@ -209,7 +217,7 @@ fn Site.acknowledge(edit self, ack: Ack, line: Size) {
   @bytes_left += effort.kept - ack.kept
   gained = effort.acknowledge(ack.kept)
   @progress += gained
-  if gained > 0 { @progress_lines.push(line) }
+  if gained > 0 { @gains.push(Gain { line, batch: ack.batch }) }
   @confirmed.mark(ack.batch, effort.is_confirmed())
 }
 
@@ -247,12 +255,16 @@ fn Site.ensure_effort(edit self, batch: BatchNumber, size: Size, is_at_start: Bo
     if not is_at_start { fail SizeChanged { batch, size: earlier.size } }
     @bytes_left -= earlier.size - earlier.kept
 
-    var effort = copy earlier
+    // If the batch has had this size before, its bytes aren't new, so that effort goes on.
+    next = @replaced.swap_remove(Version { batch, size }) else Effort.new(size)
+    var effort = replace(edit @efforts[batch], next)
     effort.abandon()
-    @replaced.push(Replaced { batch, effort })
+    version = Version { batch, size: effort.size }
+    @replaced[version] = effort
+  } else {
+    @efforts[batch] = Effort.new(size)
   }
 
-  @efforts[batch] = Effort.new(size)
   @bytes_left += size
   @newest_batch = max(@newest_batch else batch, batch)
   @confirmed.mark(batch, @efforts[batch].is_confirmed())

@@ -20,6 +20,10 @@ awk 'BEGIN {
 awk 'BEGIN { for (n = 0; n < 500000; n++) print "send 1 0-599/1000\ndisconnect" }' |
   expect_row 'stdin none 1 1 batch unknown batch 1: STUCK'
 
+# One batch goes back and forth between two sizes.
+awk 'BEGIN { for (n = 0; n < 500000; n++) printf "send 1 0-599/%d\ndisconnect\n", 1000 + n % 2 }' |
+  expect_row 'stdin none 1 1 batch unknown batch 1: STUCK'
+
 # The server loses everything, and the site uploads it all again.
 awk 'BEGIN {
   for (round = 0; round < 2; round++)
