@@ -43,3 +43,12 @@ test "a replay agrees with the model after every step" (
     compare(expected, Rules { stuck_after: if is_strict { 2 } else { 3 }, within })
   }
 }
+
+test "a site isn't current through a batch that turns out to have another size" {
+  var reader = Reader.new()
+  contradiction = each("ack 7 300/1000", "send 7 100-499/1000")
+  for line in ["ack 6 5/5", "ack 7 100/100", contradiction, "ack 8 5/5"] { reader.add_line(line) }
+  replayed = reader.replay("clinic")
+  expect replayed.site.current_through() == 6
+  expect replayed.site.progress == 110 and replayed.skipped.size == 1
+}
