@@ -1,6 +1,6 @@
 // Turns the lines of one site's log into all that's known about that site.
 import ./history { History }
-import ./log { BatchNumber, Entry, Event }
+import ./log { Ack, BatchNumber, Entry, Event }
 import ./site { Site }
 
 pub data SkippedLine { line: Size, reason: Text }
@@ -89,20 +89,21 @@ spec fn Reader.names(self, batch: Int) -> Bool {
     or any each in @entries { each.1.event.batch() is some(named) and named == batch }
 }
 
-spec fn confirms(event: Event, batch: Int) -> Bool {
-  event is :ack(ack) and ack.batch == batch and ack.kept == ack.size
+// The event says that the server lacks part of the batch, or that the batch has another size.
+spec fn contradicts(event: Event, whole: Ack) -> Bool {
+  match event {
+    :send(send) => send.batch == whole.batch and send.size != whole.size
+    :ack(ack) => ack.batch == whole.batch and (ack.size != whole.size or ack.kept < ack.size)
+    :disconnect => false
+  }
 }
 
-spec fn denies(event: Event, batch: Int) -> Bool {
-  event is :ack(ack) and ack.batch == batch and ack.kept < ack.size
-}
-
-// The server acknowledged all of the batch, and never less after that, except on a skipped line.
-spec fn ends_confirmed(entries: [(Size, Entry)], skipped: [SkippedLine], batch: Int) -> Bool {
+// The server acknowledged all of the batch, and no later entry contradicts it, even a skipped one.
+spec fn ends_confirmed(entries: [(Size, Entry)], batch: Int, size: Size) -> Bool {
   any at in 0..entries.size {
-    confirms(entries[at].1.event, batch) and every later in at + 1..entries.size {
-      if denies(entries[later].1.event, batch) { lists(skipped, entries[later].0) }
-    }
+    entries[at].1.event is :ack(ack)
+      and (ack.batch, ack.kept, ack.size) == (batch, size, size)
+      and every later in at + 1..entries.size { not contradicts(entries[later].1.event, ack) }
   }
 }
 
@@ -115,7 +116,7 @@ pub fn Reader.replay(self, name: Str) -> Replay {
   claim if result.site.current_through() is some(last) {
     every batch: Int {
       if batch <= last and (@names(batch) or batch >= result.site.first_batch()) {
-        ends_confirmed(@entries, result.skipped, batch)
+        any size: Size { ends_confirmed(@entries, batch, size) }
       }
     }
   }
@@ -137,7 +138,7 @@ pub fn Reader.replay(self, name: Str) -> Replay {
     invariant replayed.site.first_batch() == (@lowest_batch() else 0)
     invariant every batch: Int {
       if site.is_kept_whole(replayed.site.efforts, batch) {
-        ends_confirmed(@entries[..at], replayed.skipped, batch)
+        ends_confirmed(@entries[..at], batch, replayed.site.efforts[batch].size)
       }
     }
 
