@@ -51,7 +51,9 @@
   failures that were compared.
 - A batch that starts again from byte 0 with another size has been rebuilt. It begins a new effort, and
   all of the old one counts as discarded. If it has had that size before, that effort goes on, with
-  nothing kept. Any other line that changes a size is skipped.
-- A skipped line names a batch if it has a number after `send` or `ack`, or before a word with a slash.
-  It can only lower the log's first batch: it doesn't raise the newest, and its date isn't used.
+  nothing kept. Any other line that changes a size is skipped, unless the batch was empty.
+- If a line is skipped for changing a confirmed batch's size, none of that batch counts as kept until
+  the server acknowledges it again. That line's date is used, for the history and "Last heard".
+- A line that doesn't parse names a batch if it has a number after `send` or `ack`, or before a word
+  with a slash. It can only lower the log's first batch: it doesn't raise the newest, and its date isn't used.
 - A line with a number above 2^56 is skipped.

@@ -63,8 +63,8 @@ Proved, for any log:
   one covered. A batch counts afresh only with a size that it never had before. The history's latest row gains
   just those bytes, its earlier rows never change, and its rows add up to the site's progress.
 - **Being current.** No batch that a line names is below the log's first. Every batch from there to the
-  one that a site is current through was acknowledged in full, and no usable line acknowledged less of
-  it afterward. The next batch isn't wholly kept.
+  one that a site is current through was acknowledged in full, and no later line that parses
+  acknowledges less of it or gives it another size. The next batch isn't wholly kept.
 - **What a line changes.** Each parsed line is applied once. A send or an acknowledgment changes only
   its own batch, and a disconnect ends every open attempt. Neither a send nor a disconnect confirms a
   batch.
@@ -78,7 +78,8 @@ Proved, for any log:
   each byte that was sent and is neither kept nor awaiting an answer, so they're never negative. The
   bytes in a site's backlog are the sum of what isn't kept.
 - **Skipped lines.** A line that the parser refuses is put on the list of skipped lines. So is one that
-  changes a batch's size without starting it again, and that changes nothing else.
+  changes a batch's size without starting it again. If that batch was confirmed, it no longer is, and
+  otherwise the line changes nothing.
 
 Only tested:
 - Parsing a line, and finding the batch that a skipped line names.

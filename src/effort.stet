@@ -226,7 +226,7 @@ pub fn Effort.disconnect(edit self) {
   @end_attempt(:disconnected)
 }
 
-// Ends the effort, because a new version of the batch supersedes whatever the server kept of it.
+// Gives up what the server kept, because the batch has turned up with another size.
 pub fn Effort.abandon(edit self) {
   claim @kept == 0 and not @has_open_attempt()
   claim @progress == old @progress and total_resent(@attempts) == total_resent(old @attempts)

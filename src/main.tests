@@ -79,6 +79,18 @@ test "a site isn't current past a batch whose only line was skipped" with scenar
   })
 }
 
+test "a line that contradicts a confirmed batch holds the site back, until it's confirmed again"
+    with scenarios {
+  disputed = "ack 1 100/100\nack 1 300/1000\n"
+  with_tool(() => {
+    result = run_command("-", input: disputed)
+    expect result.stdout.contains("batch 1: unfinished (1 line skipped)")
+    expect result.stderr
+      == "syncs: -:2: skipped: batch 1 had a size of 100 until this line, so it's no longer confirmed\n"
+    expect run_command("-", input: disputed + "ack 1 100/100").stdout.contains("all confirmed")
+  })
+}
+
 test "a missing log or a wrong option gives no report" with scenarios {
   with_tool(() => {
     expect run_command("fine.log x")

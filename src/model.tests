@@ -234,6 +234,7 @@ fn Model.write(edit self, line: Str) {
   @lines.push(if @next_day.take() is some(day) { "{day.stamp} {line}" } else { "{line}" })
 }
 
+// Writes a line that shows in the history.
 fn Model.accept(edit self, line: Str, batch: Int?) {
   date = @next_day.map(day => "{day.label}") else @used.last()?.date
   @write(line)
@@ -245,12 +246,21 @@ fn Model.skip(edit self, line: Str) {
   @skipped.push(@lines.size)
 }
 
+// Writes a line that gives a batch the wrong size.
+fn Model.dispute(edit self, line: Str, number: Int) {
+  if not @batches[number].is_confirmed() { return @skip(line) }
+  @batches[number].abandon()
+  @accept(line, number)
+  @skipped.push(@lines.size)
+}
+
 fn Model.send(edit self, number: Int, from: Offset, to: Offset) {
   size = @sizes[number]
   (first, last) = (position(from, size), position(to, size))
   line = "send {number} {first}-{last}/{size}"
   @named.add(number)
-  if size == 0 or not @admit(number, is_from_start: first == 0) { return @skip(line) }
+  if size == 0 { return @skip(line) }
+  if not @admit(number, is_from_start: first == 0) { return @dispute(line, number) }
   @batches[number].send(first, last, @lines.size + 1)
   @accept(line, number)
 }
@@ -259,7 +269,7 @@ fn Model.acknowledge(edit self, number: Int, kept: Int) {
   size = @sizes[number]
   line = "ack {number} {kept}/{size}"
   @named.add(number)
-  if not @admit(number, is_from_start: kept == 0 and size > 0) { return @skip(line) }
+  if not @admit(number, is_from_start: kept == 0 and size > 0) { return @dispute(line, number) }
   @batches[number].acknowledge(kept)
   @accept(line, number)
 }
@@ -268,7 +278,7 @@ fn Model.acknowledge(edit self, number: Int, kept: Int) {
 fn Model.admit(edit self, number: Int, is_from_start: Bool) -> Bool {
   if @batches.get(number) is some(known) {
     if known.size == @sizes[number] { return true }
-    if not is_from_start { return false }
+    if not is_from_start and known.size > 0 { return false }
 
     var earlier = copy known
     earlier.abandon()

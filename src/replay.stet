@@ -1,6 +1,6 @@
 // Turns the lines of one site's log into all that's known about that site.
 import ./history { History }
-import ./log { Ack, BatchNumber, Entry, Event }
+import ./log { BatchNumber, Entry, Event }
 import ./site { Site }
 
 pub data SkippedLine { line: Size, reason: Text }
@@ -16,12 +16,30 @@ pub type Replay {
 fn Replay.record(edit self, entry: Entry, line: Size) {
   proved require if entry.event.batch() is some(batch) { batch >= @site.first_batch() }
 
-  // An entry is either used, or listed as skipped and changes nothing else.
+  // An entry is either used, or listed as skipped. Then all that it can do is unconfirm its batch.
   spec is_skipped = (old @site).conflicts_with(entry.event)
   claim (old @skipped).is_prefix_of(@skipped)
   claim @skipped.size == old @skipped.size + Int(is_skipped)
-  claim if is_skipped {
-    @skipped.last()?.line == line and identical(@site, old @site) and @history == old @history
+  claim if is_skipped { @skipped.last()?.line == line }
+  claim if is_skipped and entry.event.batch() is some(batch) {
+    if (old @site).is_confirmed(batch) {
+      not @site.is_confirmed(batch) and every other: BatchNumber {
+        other == batch or @site.efforts.get(other) == (old @site).efforts.get(other)
+      }
+    } else {
+      identical(@site, old @site) and @history == old @history
+    }
+  }
+
+  // A batch stays confirmed only if the entry doesn't contradict it.
+  claim every batch: Int {
+    if site.is_kept_whole(@site.efforts, batch) {
+      size = @site.efforts[batch].size
+      confirms(entry.event, batch, size)
+        or (site.is_kept_whole((old @site).efforts, batch)
+          and (old @site).efforts[batch].size == size
+          and not contradicts(entry.event, batch, size))
+    }
   }
 
   claim Site.record.calls.size == 1 and Site.record(event: entry.event, line: line) called
@@ -35,7 +53,11 @@ fn Replay.record(edit self, entry: Entry, line: Size) {
 
   @site.record(entry.event, line) catch changed {
     reason = "batch {changed.batch} had a size of {changed.size} until this line"
-    return @skipped.push(SkippedLine { line, reason })
+    if not @site.is_confirmed(changed.batch) { return @skipped.push(SkippedLine { line, reason }) }
+
+    // Either this line or the confirmation is wrong, and it's safer for a site to look behind.
+    @skipped.push(SkippedLine { line, reason: "{reason}, so it's no longer confirmed" })
+    @site.withdraw(changed.batch)
   }
 
   @history.record(entry, line, @site)
@@ -89,21 +111,25 @@ spec fn Reader.names(self, batch: Int) -> Bool {
     or any each in @entries { each.1.event.batch() is some(named) and named == batch }
 }
 
+spec fn confirms(event: Event, batch: Int, size: Int) -> Bool {
+  event is :ack(ack) and ack.batch == batch and ack.size == size and ack.kept == size
+}
+
 // The event says that the server lacks part of the batch, or that the batch has another size.
-spec fn contradicts(event: Event, whole: Ack) -> Bool {
+spec fn contradicts(event: Event, batch: Int, size: Int) -> Bool {
   match event {
-    :send(send) => send.batch == whole.batch and send.size != whole.size
-    :ack(ack) => ack.batch == whole.batch and (ack.size != whole.size or ack.kept < ack.size)
+    :send(send) => send.batch == batch and send.size != size
+    :ack(ack) => ack.batch == batch and (ack.size != size or ack.kept < size)
     :disconnect => false
   }
 }
 
 // The server acknowledged all of the batch, and no later entry contradicts it, even a skipped one.
-spec fn ends_confirmed(entries: [(Size, Entry)], batch: Int, size: Size) -> Bool {
+spec fn ends_confirmed(entries: [(Size, Entry)], batch: Int, size: Int) -> Bool {
   any at in 0..entries.size {
-    entries[at].1.event is :ack(ack)
-      and (ack.batch, ack.kept, ack.size) == (batch, size, size)
-      and every later in at + 1..entries.size { not contradicts(entries[later].1.event, ack) }
+    confirms(entries[at].1.event, batch, size) and every later in at + 1..entries.size {
+      not contradicts(entries[later].1.event, batch, size)
+    }
   }
 }
 
@@ -116,7 +142,7 @@ pub fn Reader.replay(self, name: Str) -> Replay {
   claim if result.site.current_through() is some(last) {
     every batch: Int {
       if batch <= last and (@names(batch) or batch >= result.site.first_batch()) {
-        any size: Size { ends_confirmed(@entries, batch, size) }
+        ends_confirmed(@entries, batch, result.site.efforts[batch].size)
       }
     }
   }

@@ -102,7 +102,7 @@ pub fn Site.has_other_progress(self, batch: BatchNumber, after: Size, before: Si
   later.first_where(gain => gain.batch != batch) is some(next) and next.line < before
 }
 
-// The event gives a known batch another size, without starting it again from its first byte.
+// The event gives a batch that has bytes another size, without starting it again from the first.
 pub spec fn Site.conflicts_with(self, event: Event) -> Bool {
   match event {
     :send(send) => @has_other_size(send.batch, send.size) and send.span.start > 0
@@ -112,7 +112,7 @@ pub spec fn Site.conflicts_with(self, event: Event) -> Bool {
 }
 
 spec fn Site.has_other_size(self, batch: BatchNumber, size: Size) -> Bool {
-  @efforts.get(batch) is some(effort) and effort.size != size
+  @efforts.get(batch) is some(effort) and effort.size != size and effort.size > 0
 }
 
 // How far an event takes a batch beyond the most that was ever acknowledged of that version of it.
@@ -204,6 +204,21 @@ pub fn Site.record(edit self, event: Event, line: Size) {
   }
 }
 
+// Counts none of a batch as kept, until the server acknowledges it again.
+pub fn Site.withdraw(edit self, batch: BatchNumber) {
+  require batch >= @first_batch() and @efforts.get(batch) is some(known) and known.size > 0
+
+  claim not is_kept_whole(@efforts, batch)
+  claim @progress == old @progress and @first_batch() == (old self).first_batch()
+  claim every other: BatchNumber {
+    other == batch or @efforts.get(other) == (old @efforts).get(other)
+  }
+
+  @bytes_left += @efforts[batch].kept
+  @efforts[batch].abandon()
+  @confirmed.mark(batch, false)
+}
+
 fn Site.send(edit self, send: Send, line: Size) {
   @ensure_effort(send.batch, send.size, is_at_start: send.span.start == 0)
   @resent += @efforts[send.batch].send(send.span, line)
@@ -247,12 +262,13 @@ fn Site.disconnect(edit self) {
 
 // Begins an effort if the batch is new, or if it has been built again with another size. A changed
 // size anywhere but at the batch's start is more likely a damaged line, which mustn't confirm it.
+// An empty batch is the exception, since there's no other way for it to stop being confirmed.
 fn Site.ensure_effort(edit self, batch: BatchNumber, size: Size, is_at_start: Bool) {
   require batch >= @first_batch()
 
   if @efforts.get(batch) is some(earlier) {
     if earlier.size == size { return }
-    if not is_at_start { fail SizeChanged { batch, size: earlier.size } }
+    if not is_at_start and earlier.size > 0 { fail SizeChanged { batch, size: earlier.size } }
     @bytes_left -= earlier.size - earlier.kept
 
     // If the batch has had this size before, its bytes aren't new, so that effort goes on.
