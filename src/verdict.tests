@@ -77,3 +77,31 @@ test "what the server kept is part of the place" {
   expect kept_in_turn([800, 100, 200, 300]) == :repeating
   expect kept_in_turn([300, 300, 300, 300]) == :stuck
 }
+
+// The server kept half of the batch, and then dropped it.
+fn after_a_drop(size: Size) -> Effort {
+  var effort = failing_at([size / 2], size)
+  _ = effort.acknowledge(size / 2)
+  _ = effort.acknowledge(0)
+  effort
+}
+
+fn Effort.fail_after(edit self, start: Size, end: Size, kept: Size?) {
+  _ = @send(Span { start, end }, 1)
+  if kept is some(amount) { _ = @acknowledge(amount) }
+  @disconnect()
+}
+
+test "a weak link that wins back dropped bytes in small steps isn't stuck" {
+  var effort = after_a_drop(10_000_000)
+  for start in 0..120_000 by 20_000 { effort.fail_after(start, start + 20_000, start + 20_000) }
+  expect judge(effort, Rules {}) == :repeating
+}
+
+test "a batch isn't stuck at a place that its open attempt has passed" {
+  var effort = failing_at([800, 200, 200, 200])
+  _ = effort.send(Span { start: 0, end: 210 }, 1)
+  expect judge(effort, Rules {}) == :stuck
+  _ = effort.send(Span { start: 210, end: 700 }, 1)
+  expect judge(effort, Rules {}) == :repeating
+}
