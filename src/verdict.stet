@@ -113,6 +113,19 @@ spec fn failed_together(a: Attempt, b: Attempt, tolerance: Int) -> Bool {
     and keeps_up_with(b, a, tolerance)
 }
 
+// `later` went on from what `attempt` left on the server, and left more there.
+spec fn builds_on(later: Attempt, attempt: Attempt) -> Bool {
+  later.sent_from >= attempt.kept and later.kept > attempt.kept
+}
+
+// No later attempt, even one that's still open, has got past where this one stopped.
+spec fn is_unpassed(attempts: [Attempt], at: Int, tolerance: Int) -> Bool {
+  every later in at + 1..attempts.size {
+    keeps_up_with(attempts[at], attempts[later], tolerance)
+      and not builds_on(attempts[later], attempts[at])
+  }
+}
+
 // The attempts from `start` up to `end` are a whole run of stalls, and none since got farther.
 spec fn is_last_run(attempts: [Attempt], start: Int, end: Int) -> Bool {
   0 <= start <= end <= attempts.size
@@ -163,11 +176,13 @@ pub fn judge(effort: Effort, rules: Rules) -> Verdict {
     }
   }
 
-  // A weak link isn't blamed on the batch: it's stuck only if two failures were at the same place.
+  // A weak link isn't blamed on the batch: it's stuck only if two failures were at the same place,
+  // and it hasn't got past that place since.
   claim if result is :stuck {
     any later in 0..attempts.size {
       any earlier in 0..later {
         failed_together(attempts[earlier], attempts[later], tolerance)
+          and is_unpassed(attempts, earlier, tolerance)
       }
     }
   }

@@ -105,3 +105,19 @@ test "a batch isn't stuck at a place that its open attempt has passed" {
   _ = effort.send(Span { start: 210, end: 700 }, 1)
   expect judge(effort, Rules {}) == :repeating
 }
+
+type Stride = Int where 1 <= it <= 20
+
+// Each leg resumes and adds to the server's copy, after up to two attempts that add nothing.
+test "a batch that keeps moving isn't stuck, whatever the tolerance" (
+  legs: List<(Stride, Bool, Bool)>,
+  within: Size?,
+) {
+  var effort = after_a_drop(100_000), at = 0
+  for (stride, fails_once, fails_again) in legs.first_items(50) {
+    for _ in 0..Int(fails_once) + Int(fails_again) { effort.fail_after(at, at + stride, none) }
+    effort.fail_after(at, at + stride, at + stride)
+    at += stride
+    expect judge(effort, Rules { stuck_after: 2, within }) != :stuck
+  }
+}
