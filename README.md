@@ -48,8 +48,8 @@ oldest first. A line may begin with a date or a timestamp, and `#` starts a comm
 
 | Verdict | When |
 |-|-|
-| STUCK | At least three attempts in a row have failed without getting farther. Of the last twelve of them, three or more stopped at the same place, and none got past it |
-| weak link, repeating | The same, but they stopped at different places |
+| STUCK | At least three attempts in a row have failed without getting farther. Of the last twelve of them, three or more stopped at the same place, and no attempt got past it, even an open one. However near a failure was, it doesn't count if a later attempt resumed from it and the server kept more |
+| weak link, repeating | The same, but they stopped at different places, or the batch has since got past them |
 | weak link, slow | It has failed, but at least two attempts got farther, and it isn't one of the above |
 | unfinished | It's too early to say |
 
@@ -73,7 +73,7 @@ Proved, for any log:
 - **STUCK.** A batch is stuck only if its last three finished attempts (or `--stuck-after`) all failed
   without getting farther. After such a run, an unconfirmed batch is STUCK or "weak link, repeating"
   exactly as the table above says, with the default tolerance or `--within`. One that never failed twice
-  at the same place isn't stuck.
+  at the same place, or that has since got past it, isn't stuck.
 - **Bytes.** A batch's sent and resent counts are exact. Its discarded bytes are its resent ones, plus
   each byte that was sent and is neither kept nor awaiting an answer, so they're never negative. The
   bytes in a site's backlog are the sum of what isn't kept.

@@ -101,17 +101,24 @@ fn explain_repeating(batch: Size, effort: Effort, rules: Rules) -> List<Text> {
   recent = verdict.recent_stalls(effort.attempts, rules)
   sent = describe_spread(recent.map(attempt => attempt.sent_to))
   kept = describe_spread(recent.map(attempt => attempt.kept))
-  [
+  var lines: List<Text> = [
     "Batch {batch} is getting nowhere, but fails at different places, as on a weak link.",
     describe_stalls(effort),
     "The last {recent.size} broke off at byte {sent}, with {kept} kept.",
   ]
+
+  if effort.attempts.last() is some(last) and last.outcome is :open {
+    lines.push("The open attempt is at byte {number(last.sent_to)}, with {number(last.kept)} kept.")
+  }
+
+  lines
 }
 
 fn explain_stuck(state: Site, batch: Size, effort: Effort, rules: Rules) -> List<Text> {
   recent = verdict.recent_stalls(effort.attempts, rules)
-  place = verdict.farthest_place(recent)
-  reached = verdict.count_reaching(recent, place, rules.tolerance(effort.size))
+  compared = verdict.compared_attempts(effort, rules)
+  place = verdict.farthest_place(compared)
+  reached = verdict.count_reaching(compared, rules.tolerance(effort.size))
 
   // Progress after the stalls is no evidence, since the link may only just have come back.
   evidence = if state.has_other_progress(batch, recent[0].line, recent[recent.size - 1].line) {

@@ -64,6 +64,14 @@ test "a repeating batch says where it failed, and what the server dropped" {
   ]
 }
 
+test "a repeating batch says how far its open attempt has got" {
+  stalls = "send 1 0-79/90; disconnect;" + "send 1 0-19/90; disconnect;".repeat(3)
+  expect explanation(stalls + "send 1 0-69/90")[2..] == [
+    "The last 3 broke off at byte 20, with 0 kept.",
+    "The open attempt is at byte 70, with 0 kept.",
+  ]
+}
+
 test "one failure isn't enough to go on" {
   expect explanation("send 1 0-9/90; disconnect")
     == ["Batch 1 is unfinished, and it's too early to say why."]

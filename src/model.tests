@@ -161,12 +161,25 @@ pub fn ModelBatch.stalls(self) -> List<ModelAttempt> {
   run
 }
 
-// How many of the latest stalls stopped at a place that none of them got past.
+pub fn ModelBatch.open_attempt(self) -> ModelAttempt? {
+  @attempts.first_where(each => each.is_open)
+}
+
+// The latest stalls, and then any open attempt.
+pub fn ModelBatch.compared(self, rules: Rules) -> List<ModelAttempt> {
+  @stalls().last_items(4 * rules.stuck_after) + @attempts.filter(each => each.is_open)
+}
+
+// How many of the latest stalls stopped at a place that no attempt among or after them got past.
 pub fn ModelBatch.count_at_wall(self, rules: Rules) -> Int {
   blur = rules.within else (@size / 100)
-  places = @stalls().last_items(4 * rules.stuck_after).map(stall => (stall.sent_to(), stall.kept))
-  places.count(
-    place => places.all(other => other.0 - place.0 <= blur and other.1 - place.1 <= blur)
+  compared = @compared(rules)
+  compared.count(
+    stall => not stall.is_open and compared.all(other => {
+      resumes = other.line > stall.line and other.bytes.all(byte => byte >= stall.kept)
+      other.sent_to() - stall.sent_to() <= blur
+        and other.kept - stall.kept <= if resumes { 0 } else { blur }
+    })
   )
 }
 

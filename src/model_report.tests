@@ -148,13 +148,21 @@ fn explain_stalls(site: Model, number: Int, rules: Rules) -> List<Text> {
   since =
     "Since line {stalls[0].line}, {stalls.size} attempts have failed without getting any farther."
   if batch.verdict(rules) is :repeating {
-    return [
+    var lines: List<Text> = [
       "Batch {number} is getting nowhere, but fails at different places, as on a weak link.",
       since,
       "The last {recent.size} broke off at byte {spread(sent)}, with {spread(kept)} kept.",
     ]
+
+    if batch.open_attempt() is some(open) {
+      lines.push("The open attempt is at byte {open.sent_to()}, with {open.kept} kept.")
+    }
+
+    return lines
   }
 
+  wall = batch.compared(rules).map(each => each.sent_to()).max() else panic("it has stalls")
+  most_kept = batch.compared(rules).map(each => each.kept).max() else panic("it has stalls")
   last = recent.size - 1
   meanwhile = site.used.filter(each => recent[0].line <= each.line <= recent[last].line)
   has_other_gain = any at in 1..meanwhile.size {
@@ -163,7 +171,7 @@ fn explain_stalls(site: Model, number: Int, rules: Rules) -> List<Text> {
   }
 
   [
-    "Batch {number} is stuck at byte {sent[last]}, with {kept[last]} kept.",
+    "Batch {number} is stuck at byte {wall}, with {most_kept} kept.",
     since,
     "{batch.count_at_wall(rules)} of the last {recent.size} broke off there, and none got past it.",
     if has_other_gain {

@@ -60,6 +60,12 @@ pub fn recent_stalls(attempts: [Attempt], rules: Rules) -> [Attempt] {
   run[run.size - window_factor * rules.stuck_after..]
 }
 
+// The latest stalls, and any attempt after them that's still open.
+pub fn compared_attempts(effort: Effort, rules: Rules) -> [Attempt] {
+  count = recent_stalls(effort.attempts, rules).size + Int(effort.has_open_attempt())
+  effort.attempts[effort.attempts.size - count..]
+}
+
 // The place that none of these attempts got past.
 pub fn farthest_place(attempts: [Attempt]) -> Place {
   claim every attempt in attempts {
@@ -78,11 +84,28 @@ pub fn farthest_place(attempts: [Attempt]) -> Place {
   place
 }
 
-pub fn count_reaching(attempts: [Attempt], place: Place, tolerance: Size) -> Size {
-  attempts.count(
-    attempt => place.sent_to - attempt.sent_to <= tolerance
-      and place.kept - attempt.kept <= tolerance
-  )
+// How many stalls stopped at the farthest place. However near one was, it doesn't count if a later
+// attempt resumed from what it left on the server and added to that.
+pub fn count_reaching(attempts: [Attempt], tolerance: Size) -> Size {
+  claim result == count_at_one_place(attempts, tolerance)
+
+  place = farthest_place(attempts)
+  var count = 0, built_on = -1  // Later attempts built on any amount up to this.
+  for at, attempt in reverse attempts {
+    invariant every kept: Size {
+      (kept <= built_on) == any later in at..attempts.size { builds_on(attempts[later], kept) }
+    }
+
+    invariant count
+      == range_list(at, attempts.size).count(each => is_at_wall(attempts, each, tolerance))
+
+    is_near =
+      place.sent_to - attempt.sent_to <= tolerance and place.kept - attempt.kept <= tolerance
+    if is_stall(attempt) and is_near and attempt.kept > built_on { count += 1 }
+    built_on = max(built_on, min(attempt.sent_from, attempt.kept - 1))
+  }
+
+  count
 }
 
 spec fn fails_like(attempt: Attempt, other: Attempt) -> Bool {
@@ -101,9 +124,16 @@ spec fn keeps_up_with(attempt: Attempt, other: Attempt, tolerance: Int) -> Bool 
   other.sent_to <= attempt.sent_to + tolerance and other.kept <= attempt.kept + tolerance
 }
 
-// How many of the attempts kept up with all the rest. Any two such stopped at the same place.
+// It stalled, kept up with all the rest, and wasn't passed. Any two such stopped at the same place.
+spec fn is_at_wall(attempts: [Attempt], at: Int, tolerance: Int) -> Bool {
+  0 <= at < attempts.size
+    and has_stalled(attempts[at])
+    and is_unpassed(attempts, at, tolerance)
+    and every other in attempts { keeps_up_with(attempts[at], other, tolerance) }
+}
+
 spec fn count_at_one_place(attempts: [Attempt], tolerance: Int) -> Int {
-  attempts.count(attempt => every other in attempts { keeps_up_with(attempt, other, tolerance) })
+  range_list(0, attempts.size).count(at => is_at_wall(attempts, at, tolerance))
 }
 
 spec fn failed_together(a: Attempt, b: Attempt, tolerance: Int) -> Bool {
@@ -113,16 +143,16 @@ spec fn failed_together(a: Attempt, b: Attempt, tolerance: Int) -> Bool {
     and keeps_up_with(b, a, tolerance)
 }
 
-// `later` went on from what `attempt` left on the server, and left more there.
-spec fn builds_on(later: Attempt, attempt: Attempt) -> Bool {
-  later.sent_from >= attempt.kept and later.kept > attempt.kept
+// The attempt went on from `kept` bytes on the server, or from beyond them, and left more there.
+spec fn builds_on(attempt: Attempt, kept: Int) -> Bool {
+  attempt.sent_from >= kept and attempt.kept > kept
 }
 
 // No later attempt, even one that's still open, has got past where this one stopped.
 spec fn is_unpassed(attempts: [Attempt], at: Int, tolerance: Int) -> Bool {
   every later in at + 1..attempts.size {
     keeps_up_with(attempts[at], attempts[later], tolerance)
-      and not builds_on(attempts[later], attempts[at])
+      and not builds_on(attempts[later], attempts[at].kept)
   }
 }
 
@@ -167,8 +197,8 @@ pub fn judge(effort: Effort, rules: Rules) -> Verdict {
   spec tolerance = rules.tolerance(effort.size)
   claim every start in 0..=ended - rules.stuck_after {
     if effort.kept < effort.size and is_last_run(attempts, start, ended) {
-      compared = attempts[max(start, ended - 4 * rules.stuck_after)..ended]
-      if count_at_one_place(compared, tolerance) >= rules.stuck_after {
+      latest = attempts[max(start, ended - 4 * rules.stuck_after)..]
+      if count_at_one_place(latest, tolerance) >= rules.stuck_after {
         result is :stuck
       } else {
         result is :repeating
@@ -193,10 +223,13 @@ pub fn judge(effort: Effort, rules: Rules) -> Verdict {
   if recent.size >= rules.stuck_after {
     // Attempts that broke off sooner don't clear a batch, since a bad one may be on a weak link
     // too.
-    reached = count_reaching(recent, farthest_place(recent), rules.tolerance(effort.size))
-    prove if every attempt in recent { fails_like(attempt, recent[0]) } { reached == recent.size }
-    prove reached == count_at_one_place(recent, tolerance)
-    proof two_at_one_place(recent, tolerance)
+    compared = compared_attempts(effort, rules)
+    reached = count_reaching(compared, rules.tolerance(effort.size))
+    prove if every attempt in compared { fails_like(attempt, compared[0]) } {
+      reached == compared.size
+    }
+
+    proof two_at_one_place(compared, tolerance)
     return if reached >= rules.stuck_after { :stuck } else { :repeating }
   }
 
@@ -207,8 +240,8 @@ proof fn two_at_one_place(attempts: [Attempt], tolerance: Int) {
   claim if count_at_one_place(attempts, tolerance) >= 2 {
     any later in 0..attempts.size {
       any earlier in 0..later {
-        keeps_up_with(attempts[earlier], attempts[later], tolerance)
-          and keeps_up_with(attempts[later], attempts[earlier], tolerance)
+        failed_together(attempts[earlier], attempts[later], tolerance)
+          and is_unpassed(attempts, earlier, tolerance)
       }
     }
   }

@@ -98,6 +98,18 @@ test "a weak link that wins back dropped bytes in small steps isn't stuck" {
   expect judge(effort, Rules {}) == :repeating
 }
 
+test "a batch that climbs to the same place after each drop is stuck" {
+  var effort = after_a_drop(10_000_000)
+  for wall in [39_000, 39_500, 40_000] {
+    effort.fail_after(0, 20_000, 20_000)
+    effort.fail_after(20_000, wall, wall)
+    expect judge(effort, Rules {}) != :stuck or wall == 40_000
+    _ = effort.acknowledge(0)
+  }
+
+  expect judge(effort, Rules {}) == :stuck
+}
+
 test "a batch isn't stuck at a place that its open attempt has passed" {
   var effort = failing_at([800, 200, 200, 200])
   _ = effort.send(Span { start: 0, end: 210 }, 1)
