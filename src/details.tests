@@ -76,3 +76,10 @@ test "one failure isn't enough to go on" {
   expect explanation("send 1 0-9/90; disconnect")
     == ["Batch 1 is unfinished, and it's too early to say why."]
 }
+
+test "a lost acknowledgment doesn't make the same place look different" {
+  answered = "send 1 0-49/90; ack 1 40/90; disconnect;"
+  unanswered = "send 1 0-49/90; disconnect;"
+  lines = explanation(answered + each(answered, unanswered) + unanswered.repeat(2))
+  expect lines[0] == "Batch 1 is stuck at byte 50, with 40 kept."
+}
