@@ -42,6 +42,8 @@ pub type Effort {
   unanswered: ByteSet = ByteSet.new(),  // The part of that which no later acknowledgment covered.
 }
   claim @kept <= @progress <= @size
+  // The latest attempt never has less kept than the server's last word.
+  claim if @attempts.last() is some(last) { last.kept >= @kept }
   // Only the latest attempt can be open, and only an open one has bytes on their way.
   claim every at in 0..@attempts.size - 1 { @attempts[at].outcome is not :open }
   claim every byte: Int {

@@ -133,3 +133,17 @@ test "a batch that keeps moving isn't stuck, whatever the tolerance" (
     expect judge(effort, Rules { stuck_after: 2, within }) != :stuck
   }
 }
+
+type Position = Int where 0 <= it <= 400
+
+test "failing at one byte is stuck, wherever attempts start and whichever are answered" (
+  kept: Position,
+  retries: List<(Position, Bool)>,
+) {
+  var effort = Effort.new(1000)
+  effort.fail_after(0, 401, kept)
+  for at, (start, is_answered) in retries {
+    effort.fail_after(start, 401, if is_answered { kept } else { none })
+    expect (judge(effort, Rules { within: 0 }) == :stuck) == (at >= 2)
+  }
+}
