@@ -47,6 +47,8 @@
 - Sending a confirmed batch again counts as resent, and never as a failure.
 - A place is both how far an attempt sent and how much the server kept of the batch. The attempts that
   are compared are the last four times `--stuck-after`.
+- An attempt that got no answer has what the server last said that it kept. If the server's next word
+  is lower, the attempt has no more than the byte that it started from.
 - A stuck batch is blamed, and the link cleared, only if another batch made progress between the
   failures that were compared.
 - A batch that starts again from byte 0 with another size has been rebuilt. It begins a new effort, and

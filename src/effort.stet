@@ -30,6 +30,9 @@ pub spec fn Attempt.ended_by(self, failure: Outcome, effort: Effort) -> Attempt 
   Attempt { ..self, outcome: if effort.kept == effort.size { :confirmed } else { failure } }
 }
 
+// The attempt, if the server may have dropped its copy before the attempt began.
+spec fn Attempt.after_drop(self) -> Attempt { Attempt { ..self, kept: min(@kept, @sent_from) } }
+
 pub type Effort {
   pub readonly size: Size,
   pub readonly kept: Size = 0,        // What the server last said that it has.
@@ -40,8 +43,10 @@ pub type Effort {
   pub readonly ever_sent: ByteSet = ByteSet.new(),
   in_flight: ByteSet = ByteSet.new(),   // What the open attempt has sent, if there is one.
   unanswered: ByteSet = ByteSet.new(),  // The part of that which no later acknowledgment covered.
+  answered: Size = 0,                   // How many attempts had begun by the latest acknowledgment.
 }
   claim @kept <= @progress <= @size
+  claim @answered <= @attempts.size
   // The latest attempt never has less kept than the server's last word.
   claim if @attempts.last() is some(last) { last.kept >= @kept }
   // Only the latest attempt can be open, and only an open one has bytes on their way.
@@ -117,21 +122,14 @@ pub fn Effort.send(edit self, span: Span, line: Size) -> Size {
         and now.kept == was.kept
         and now.got_farther == (was.got_farther or has_new_byte)
     } else {
-      now.sent_to == span.end
-        and now.kept == min(@kept, span.start)
-        and now.got_farther == has_new_byte
+      now.sent_to == span.end and now.kept == @kept and now.got_farther == has_new_byte
     }
 
   // A client that goes back over its own bytes has given up on that attempt, even if no disconnect
   // was logged, as after a power cut.
   if @in_flight.count_between(span.start, span.end) > 0 { @end_attempt(:restarted) }
   if not @has_open_attempt() {
-    @attempts.push(Attempt {
-      line,
-      sent_from: span.start,
-      sent_to: span.end,
-      kept: min(@kept, span.start),
-    })
+    @attempts.push(Attempt { line, sent_from: span.start, sent_to: span.end, kept: @kept })
   }
 
   resent = @ever_sent.count_between(span.start, span.end)
@@ -164,15 +162,20 @@ pub fn Effort.acknowledge(edit self, kept: Size) -> Size {
   claim if kept > old @progress and @attempts.last() is some(last) { last.got_farther }
 
   // It begins no attempt and fails none. It counts for the latest, and ends it only by confirming.
-  claim @attempts.size == old @attempts.size
-  claim every at in 0..@attempts.size - 1 { @attempts[at] == (old @attempts)[at] }
-  claim if (old @attempts).last() is some(was) {
-    @attempts.last() == Attempt {
-      ..was,
-      kept: max(was.kept, kept),
-      got_farther: was.got_farther or kept > old @progress,
-      outcome: if kept == @size { :confirmed } else { was.outcome },
-    }
+  claim @attempts.size == old @attempts.size and @answered == @attempts.size
+  claim every at, before in old @attempts {
+    was = if kept < old @kept and at >= old @answered { before.after_drop() } else { before }
+    @attempts[at]
+      == if at < @attempts.size - 1 {
+        was
+      } else {
+        Attempt {
+          ..was,
+          kept: max(was.kept, kept),
+          got_farther: was.got_farther or kept > old @progress,
+          outcome: if kept == @size { :confirmed } else { was.outcome },
+        }
+      }
   }
 
   claim if kept < @size { @in_flight == old @in_flight }
@@ -181,7 +184,16 @@ pub fn Effort.acknowledge(edit self, kept: Size) -> Size {
   }
 
   gained = max(kept - @progress, 0)
-  if kept < @kept { @forgotten += @kept - kept }
+  if kept < @kept {
+    @forgotten += @kept - kept
+
+    // The attempts since the last answer were credited with a copy that may already have been gone.
+    for at in @answered..@attempts.size {
+      @attempts[at].kept = min(@attempts[at].kept, @attempts[at].sent_from)
+    }
+  }
+
+  @answered = @attempts.size
   @kept = kept
   @progress += gained
   @unanswered.remove_below(kept)

@@ -49,7 +49,13 @@ pub type Step =
   | comment
   | date(Day)
 
-pub data ModelAttempt { line: Int, bytes: Set<Int>, kept: Int, is_open: Bool = true }
+pub data ModelAttempt {
+  line: Int,
+  bytes: Set<Int>,
+  kept: Int,
+  is_open: Bool = true,
+  is_answered: Bool = false,
+}
 
 pub fn ModelAttempt.sent_to(self) -> Int {
   (@bytes.keys().max() else panic("an attempt sends")) + 1
@@ -88,7 +94,7 @@ fn ModelBatch.send(edit self, first: Int, last: Int, line: Int) {
   }
 
   if not @is_sending() {
-    @attempts.push(ModelAttempt { line, bytes: Set(), kept: min(@held.size, first) })
+    @attempts.push(ModelAttempt { line, bytes: Set(), kept: @held.size })
   }
 
   latest = @attempts.size - 1
@@ -102,6 +108,14 @@ fn ModelBatch.send(edit self, first: Int, last: Int, line: Int) {
 }
 
 fn ModelBatch.acknowledge(edit self, kept: Int) {
+  for edit attempt in @attempts {
+    if not attempt.is_answered and kept < @held.size {
+      attempt.kept = min(attempt.kept, attempt.bytes.keys().min() else panic("an attempt sends"))
+    }
+
+    attempt.is_answered = true
+  }
+
   for byte in 0..@size {
     if byte >= kept {
       if @held.swap_remove(byte) {

@@ -134,6 +134,14 @@ test "a batch that keeps moving isn't stuck, whatever the tolerance" (
   }
 }
 
+test "attempts with no answer aren't credited with what the server turns out to have dropped" {
+  var effort = Effort.new(1000)
+  answers: List<Size?> = [800, none, none, none, 300, 200]
+  for kept in answers { effort.fail_after(0, 1000, kept) }
+  expect effort.attempts.map(attempt => attempt.kept) == [800, 0, 0, 0, 300, 200]
+  expect judge(effort, Rules {}) == :repeating
+}
+
 type Position = Int where 0 <= it <= 400
 
 test "failing at one byte is stuck, wherever attempts start and whichever are answered" (
