@@ -175,3 +175,13 @@ test "the example in README.md" with scenarios {
     expect run_command(files.map(file => file.0).join(" ")).stdout.starts_with(expected)
   })
 }
+
+test "the report doesn't deny that a skipped line mentions a batch" with scenarios {
+  gap = "ack 1 5/5\nsend 2 0-\nack 3 5/5\n"
+  with_tool(() => {
+    expect run_command("-", input: gap).stdout.contains("No usable line mentions batch 2.")
+    expect run_command("--batch 2 -", input: gap).stdout
+      .contains("No usable line mentions batch 2.")
+    expect run_command("-", input: "send 2 0-").stdout.contains("No usable line mentions a batch.")
+  })
+}
