@@ -62,14 +62,13 @@ fn name_run(first: Int, last: Int) -> Text {
 fn cells(numbers: [Int]) -> Text { numbers.map(number => number.with_commas()).join(" ") }
 
 fn details(site: Model, rules: Rules) -> List<Text> {
-  newest = site.standing().newest else return ["The log names no batches."]
+  newest = site.standing().newest else return ["No usable line mentions a batch."]
   disconnects = site.used.count(each => each.is_disconnect()).with_noun("disconnect", "disconnects")
   var lines: List<Text> = [
     "The log covers {name_run(site.first_batch(), newest)}, with {disconnects}.",
   ]
   for (first, last) in gaps(site) {
-    opening = if first == site.first_batch() { "No usable line" } else { "It never" }
-    lines.push("{opening} mentions {name_run(first, last)}.")
+    lines.push("No usable line mentions {name_run(first, last)}.")
   }
 
   lines.push(totals(site.versions()))
