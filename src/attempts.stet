@@ -8,7 +8,7 @@ import ./verdict { Rules }
 import ./wording { bytes, number }
 
 pub fn render(state: Site, batch: BatchNumber, rules: Rules) -> Text {
-  latest = state.efforts.get(batch) else return "The log never mentions batch {batch}.\n"
+  latest = state.efforts.get(batch) else return "No usable line mentions batch {batch}.\n"
   var text = ""
   others = state.replaced.filter_map((version, effort) => if version.batch == batch {
     effort

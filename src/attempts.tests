@@ -23,5 +23,5 @@ test "each attempt has a row, in each version of the batch" {
 test "a batch may have no attempts, or not be there" {
   state = replay_of("ack 1 0/9").site
   expect render(state, 1, Rules {}).contains("The log shows no attempt to send it.")
-  expect render(state, 2, Rules {}) == "The log never mentions batch 2.\n"
+  expect render(state, 2, Rules {}) == "No usable line mentions batch 2.\n"
 }

@@ -6,13 +6,11 @@ import ./verdict { Rules }
 import ./wording { bytes, number }
 
 pub fn render(state: Site, rules: Rules, lists_all: Bool) -> Text {
-  newest = state.newest_batch else return "The log names no batches.\n"
+  newest = state.newest_batch else return "No usable line mentions a batch.\n"
   var text = "The log covers {wording.batch_run(state.first_batch(), newest)}"
   text += ", with {state.disconnects.with_noun("disconnect", "disconnects")}.\n"
   for (first, last) in state.missing_batches() {
-    // The first batch can be missing only if its number came from a skipped line.
-    opening = if first == state.first_batch() { "No usable line" } else { "It never" }
-    text += "{opening} mentions {wording.batch_run(first, last)}.\n"
+    text += "No usable line mentions {wording.batch_run(first, last)}.\n"
   }
 
   text += describe_totals(state)

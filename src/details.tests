@@ -9,7 +9,7 @@ test "the totals add up, and only unconfirmed batches are listed" {
 
   expect render(state, Rules {}, false) == """
     The log covers batches 1 to 3, with 1 disconnect.
-    It never mentions batch 2.
+    No usable line mentions batch 2.
     Bytes sent: 3,000 (500 resent), and 900 that the log doesn't show. Kept: 2,400. Discarded: 500. Awaiting an answer: 1,000.
 
     Batch   Size   Kept   Sent  Resent  Discarded  Attempts  Verdict

@@ -86,7 +86,7 @@ pub fn Site.backlog(self) -> Backlog {
   Backlog { batches: covered - @confirmed.batches.size, bytes: @bytes_left }
 }
 
-// The runs of numbers below the newest that the log never mentions, as their first and last.
+// The runs of numbers below the newest that no usable line mentions, as their first and last.
 pub fn Site.missing_batches(self) -> List<(Int, Int)> {
   var runs = List<(Int, Int)>(), expected: Int = @first_batch()
   for batch in @efforts.keys().sorted() {
