@@ -10,12 +10,8 @@ import ./wording { bytes, number }
 pub fn render(state: Site, batch: BatchNumber, rules: Rules) -> Text {
   latest = state.efforts.get(batch) else return "No usable line mentions batch {batch}.\n"
   var text = ""
-  others = state.replaced.filter_map((version, effort) => if version.batch == batch {
-    effort
-  } else {
-    none
-  })
-
+  versions = state.replaced.keys().filter(version => version.batch == batch)
+  others = versions.map(version => state.replaced[version])
   for earlier in others.sorted_by(effort => effort.attempts.first()?.line else 0) {
     text += "An earlier version of batch {batch} had {bytes(earlier.size)}.\n"
     text += attempt_table(earlier) + "\n"

@@ -30,9 +30,6 @@ pub spec fn Attempt.ended_by(self, failure: Outcome, effort: Effort) -> Attempt 
   Attempt { ..self, outcome: if effort.kept == effort.size { :confirmed } else { failure } }
 }
 
-// The attempt, if the server may have dropped its copy before the attempt began.
-spec fn Attempt.after_drop(self) -> Attempt { Attempt { ..self, kept: min(@kept, @sent_from) } }
-
 pub type Effort {
   pub readonly size: Size,
   pub readonly kept: Size = 0,        // What the server last said that it has.
@@ -147,6 +144,14 @@ pub fn Effort.send(edit self, span: Span, line: Size) -> Size {
   resent
 }
 
+// An attempt as it's seen once the server says `kept`. A drop may have come before any unanswered
+// one.
+spec fn Effort.revised(self, at: Int, kept: Size) -> Attempt {
+  attempt = @attempts[at]
+  if kept >= @kept or at < @answered { return attempt }
+  Attempt { ..attempt, kept: min(attempt.kept, attempt.sent_from) }
+}
+
 // Records that the server has the first `kept` bytes, and returns how many of them are progress.
 pub fn Effort.acknowledge(edit self, kept: Size) -> Size {
   require kept <= @size
@@ -163,19 +168,15 @@ pub fn Effort.acknowledge(edit self, kept: Size) -> Size {
 
   // It begins no attempt and fails none. It counts for the latest, and ends it only by confirming.
   claim @attempts.size == old @attempts.size and @answered == @attempts.size
-  claim every at, before in old @attempts {
-    was = if kept < old @kept and at >= old @answered { before.after_drop() } else { before }
-    @attempts[at]
-      == if at < @attempts.size - 1 {
-        was
-      } else {
-        Attempt {
-          ..was,
-          kept: max(was.kept, kept),
-          got_farther: was.got_farther or kept > old @progress,
-          outcome: if kept == @size { :confirmed } else { was.outcome },
-        }
-      }
+  claim every at in 0..@attempts.size - 1 { @attempts[at] == (old self).revised(at, kept) }
+  claim if not @attempts.is_empty() {
+    was = (old self).revised(@attempts.size - 1, kept)
+    @attempts.last() == Attempt {
+      ..was,
+      kept: max(was.kept, kept),
+      got_farther: was.got_farther or kept > old @progress,
+      outcome: if kept == @size { :confirmed } else { was.outcome },
+    }
   }
 
   claim if kept < @size { @in_flight == old @in_flight }
