@@ -74,8 +74,9 @@ pub fn Effort.is_confirmed(self) -> Bool { @kept == @size }
 pub fn Effort.send(edit self, span: Span, line: Size) -> Size {
   require span.end <= @size
 
-  // Sending is never progress, and confirms nothing.
+  // Sending is never progress, and confirms and answers nothing.
   claim @progress == old @progress and @kept == old @kept and @size == old @size
+  claim @answered == old @answered
   claim result == (old @ever_sent).members_between(span.start, span.end)
   claim every byte: Int {
     @ever_sent.has(byte) == ((old @ever_sent).has(byte) or span.start <= byte < span.end)
@@ -109,17 +110,21 @@ pub fn Effort.send(edit self, span: Span, line: Size) -> Size {
       == (span.start <= byte < span.end or (goes_on and (old @in_flight).has(byte)))
   }
 
-  // The open attempt reaches as far as its sends did.
+  // The open attempt starts and ends where its sends did.
   spec has_new_byte = not every byte in span.start..span.end { (old @ever_sent).has(byte) }
   claim @attempts.last() is some(now)
     and now.outcome is :open
     and if goes_on {
       before.last() is some(was)
+        and now.sent_from == min(was.sent_from, span.start)
         and now.sent_to == max(was.sent_to, span.end)
         and now.kept == was.kept
         and now.got_farther == (was.got_farther or has_new_byte)
     } else {
-      now.sent_to == span.end and now.kept == @kept and now.got_farther == has_new_byte
+      now.sent_from == span.start
+        and now.sent_to == span.end
+        and now.kept == @kept
+        and now.got_farther == has_new_byte
     }
 
   // A client that goes back over its own bytes has given up on that attempt, even if no disconnect
@@ -225,6 +230,7 @@ pub fn Effort.acknowledge(edit self, kept: Size) -> Size {
 // It's the same as `earlier`, except that a disconnect has ended any attempt that was open.
 pub spec fn Effort.is_cut_off(self, earlier: Effort) -> Bool {
   (@size, @kept, @progress) == (earlier.size, earlier.kept, earlier.progress)
+    and @answered == earlier.answered
     and @ever_sent == earlier.ever_sent
     and @attempts.size == earlier.attempts.size
     and every at, attempt in earlier.attempts {

@@ -115,16 +115,19 @@ spec fn Site.has_other_size(self, batch: BatchNumber, size: Size) -> Bool {
   @efforts.get(batch) is some(effort) and effort.size != size and effort.size > 0
 }
 
-// How far an event takes a batch beyond the most that was ever acknowledged of that version of it.
+// The most that the server has ever acknowledged of one version of a batch.
+spec fn Site.high_mark(self, version: Version) -> Int {
+  if @efforts.get(version.batch) is some(effort) and effort.size == version.size {
+    effort.progress
+  } else {
+    @replaced.get(version)?.progress else 0
+  }
+}
+
+// How far an event takes a batch beyond that.
 pub spec fn Site.gain_from(self, event: Event) -> Int {
   :ack(ack) = event else return 0
-  if @efforts.get(ack.batch) is some(effort) and effort.size == ack.size {
-    max(ack.kept - effort.progress, 0)
-  } else if @replaced.get(Version { batch: ack.batch, size: ack.size }) is some(effort) {
-    max(ack.kept - effort.progress, 0)
-  } else {
-    ack.kept
-  }
+  max(ack.kept - @high_mark(Version { batch: ack.batch, size: ack.size }), 0)
 }
 
 spec fn are_cut_off(efforts: Map<BatchNumber, Effort>, earlier: Map<BatchNumber, Effort>) -> Bool {
@@ -186,6 +189,15 @@ pub fn Site.record(edit self, event: Event, line: Size) {
   // Only an acknowledgment is progress, and only for bytes that no earlier one covered.
   claim if succeeds { @progress == old @progress + (old self).gain_from(event) }
 
+  // What was acknowledged is never forgotten, even while the batch has another size.
+  claim if succeeds {
+    every version: Version {
+      is_about = event is :ack(ack) and ack.batch == version.batch and ack.size == version.size
+      @high_mark(version)
+        == (old self).high_mark(version) + if is_about { (old self).gain_from(event) } else { 0 }
+    }
+  }
+
   // Only the server can confirm a batch, and any lower acknowledgment takes that back.
   claim if succeeds {
     every batch: Int {
@@ -209,6 +221,7 @@ pub fn Site.withdraw(edit self, batch: BatchNumber) {
   require batch >= @first_batch() and @efforts.get(batch) is some(known) and known.size > 0
 
   claim not is_kept_whole(@efforts, batch)
+  claim every version: Version { @high_mark(version) == (old self).high_mark(version) }
   claim @progress == old @progress and @first_batch() == (old self).first_batch()
   claim every other: BatchNumber {
     other == batch or @efforts.get(other) == (old @efforts).get(other)
