@@ -9,17 +9,26 @@
   skips counts as an unconfirmed batch. Batches below the log's lowest number are left out, and the
   report says where the log starts. Batches above its highest can't be seen, so the real backlog may
   be larger.
-- **Should a damaged line hold a site back?** If a skipped line still names a batch, the log starts no
-  later than that batch, so the site isn't current past it until it's confirmed. A line that was cut
-  off inside its number, as `send 4` for `send 42`, then makes the site look further behind than it
-  is, until the line is mended. That seemed safer than the reverse.
+- **Should a damaged line hold a site back?** It does in two cases, until the line is mended, since
+  that seemed safer than looking too current. If it names a batch below the log's others, the log starts
+  there, even if it was only cut off inside its number, as `send 4` for `send 42`. If it gives a
+  confirmed batch another size, that batch is unconfirmed. But a line that doesn't parse does nothing
+  more, so after `ack 1 5/5`, either `ack 1 0/` or `send 2 0-` leaves "all confirmed (1 line skipped)".
+  The alternative is to count every batch that such a line names as unconfirmed.
+- **Which size is right when lines disagree?** The first, until the batch starts again from byte 0. So
+  if that first line was cut off in its size, the good lines that resume the batch are all skipped, and
+  the site looks behind. The alternative is to believe the size that most lines give.
 - **Is a byte progress if it was lost, sent again and then kept?** It counts once, when the server
   first acknowledges it. Sending it again adds nothing, and neither does a second acknowledgment.
-- **Is a rebuilt batch new data?** It's taken to be, so its bytes count as progress again and not as
-  resent. A line from byte 0 whose size is damaged looks just the same, and the log can't tell them
-  apart.
+- **Is a rebuilt batch new data?** With a size that it never had before, it's taken to be, so its bytes
+  count as progress again and not as resent. So if a client rebuilds a batch with a new size for every
+  retry, the history shows progress each time, and the batch is never called stuck. If real clients do
+  that, a batch's versions should share one effort.
+- **Is winning back dropped bytes getting anywhere?** It's taken not to be, since they're resent. The
+  batch is "weak link, repeating" until it passes its old best, even if each attempt adds to the last.
 - **How many attempts are "repeated", and how near is "the same place"?** Three, and within 1% of the
-  batch's size but no more than 65,536 bytes. Both are guesses, so both have an option.
+  batch's size but no more than 65,536 bytes. Both are guesses, so both have an option. One attempt that
+  went farther than the rest hides a stuck batch until it's no longer among the last twelve.
 
 ## Rules that must always hold
 1. Resent bytes never count as progress.
@@ -57,5 +66,6 @@
 - If a line is skipped for changing a confirmed batch's size, none of that batch counts as kept until
   the server acknowledges it again. That line's date is used, for the history and "Last heard".
 - A line that doesn't parse names a batch if it has a number after `send` or `ack`, or before a word
-  with a slash. It can only lower the log's first batch: it doesn't raise the newest, and its date isn't used.
+  with a slash. It can only lower the log's first batch: it doesn't raise the newest, and its date isn't
+  used.
 - A line with a number above 2^56 is skipped.

@@ -38,6 +38,7 @@ oldest first. A line may begin with a date or a timestamp, and `#` starts a comm
 ## What the words mean
 
 - **Kept** is what the server last acknowledged. A batch is **confirmed** while that's all of it.
+  A line that gives a confirmed batch another size takes that back.
 - **Progress** counts a byte once, the first time that the server keeps it.
 - **Resent** bytes had been sent or acknowledged before. **Discarded** bytes were sent for nothing:
   lost on the way, duplicates, or dropped by the server after it acknowledged them.
@@ -48,10 +49,13 @@ oldest first. A line may begin with a date or a timestamp, and `#` starts a comm
 
 | Verdict | When |
 |-|-|
-| STUCK | At least three attempts in a row have failed without getting farther. Of the last twelve of them, three or more stopped at the same place, and no attempt got past it, even an open one. However near a failure was, it doesn't count if a later attempt resumed from it and the server kept more |
+| STUCK | At least three attempts in a row have failed without getting farther. Of the last twelve of them, three or more stopped at the same place, and no attempt got past it, even an open one. |
 | weak link, repeating | The same, but they stopped at different places, or the batch has since got past them |
 | weak link, slow | It has failed, but at least two attempts got farther, and it isn't one of the above |
 | unfinished | It's too early to say |
+
+However near a failure was to that place, it doesn't count if a later attempt resumed from what it had
+left on the server, and the server then kept more.
 
 ## What's proved, and what's tested
 
@@ -60,8 +64,8 @@ report is made from. They cover the runs that finish, and don't rule out a panic
 
 Proved, for any log:
 - **Progress.** Only an acknowledgment adds to a site's progress, and only by the bytes that no earlier
-  one covered. A batch counts afresh only with a size that it never had before. The history's latest row gains
-  just those bytes, its earlier rows never change, and its rows add up to the site's progress.
+  one covered. A batch counts afresh only with a size that it never had before. The history's latest
+  row gains just those bytes, its earlier rows never change, and its rows add up to the site's progress.
 - **Being current.** No batch that a line names is below the log's first. Every batch from there to the
   one that a site is current through was acknowledged in full, and no later line that parses
   acknowledges less of it or gives it another size. The next batch isn't wholly kept.
@@ -72,14 +76,14 @@ Proved, for any log:
   attempt gets farther just when it sends a new byte, or the server keeps more than it ever has.
 - **STUCK.** A batch is stuck only if its last three finished attempts (or `--stuck-after`) all failed
   without getting farther. After such a run, an unconfirmed batch is STUCK or "weak link, repeating"
-  exactly as the table above says, with the default tolerance or `--within`. One that never failed twice
-  at the same place, or that has since got past it, isn't stuck.
+  exactly as described above, with the default tolerance or `--within`. It's stuck only if it failed
+  twice at the same place, and no attempt since has got past that place by more than the tolerance.
 - **Bytes.** A batch's sent and resent counts are exact. Its discarded bytes are its resent ones, plus
   each byte that was sent and is neither kept nor awaiting an answer, so they're never negative. The
   bytes in a site's backlog are the sum of what isn't kept.
 - **Skipped lines.** A line that the parser refuses is put on the list of skipped lines. So is one that
-  changes a batch's size without starting it again. If that batch was confirmed, it no longer is, and
-  otherwise the line changes nothing.
+  changes a nonempty batch's size without starting it again. If that batch was confirmed, it no longer
+  is, and otherwise the line changes nothing.
 
 Only tested:
 - Parsing a line, and finding the batch that a skipped line names.
