@@ -133,6 +133,13 @@ spec fn ends_confirmed(entries: [(Size, Entry)], batch: Int, size: Int) -> Bool 
   }
 }
 
+// Some entry says that the server has just this much of the batch, whatever size it gives.
+spec fn acknowledges(entries: [(Size, Entry)], batch: Int, kept: Int) -> Bool {
+  any each in entries {
+    each.1.event is :ack(ack) and ack.batch == batch and ack.kept == kept
+  }
+}
+
 spec fn lists(skipped: [SkippedLine], line: Size) -> Bool {
   any each in skipped { each.line == line }
 }
@@ -154,6 +161,12 @@ pub fn Reader.replay(self, name: Str) -> Replay {
   claim Replay.record.calls.size == @entries.size
   claim every each in @skipped { lists(result.skipped, each.line) }
 
+  // No position is progress twice: all told, a batch adds no more than one acknowledgment covers.
+  claim result.site.progress == result.site.efforts.values().sum(effort => effort.progress)
+  claim every batch, effort in result.site.efforts {
+    effort.progress == 0 or acknowledges(@entries, batch, effort.progress)
+  }
+
   // The history's rows add up to the site's progress.
   claim range_list(0, result.history.row_count()).sum(at => result.history.progress_of_row(at))
     == result.site.progress
@@ -166,6 +179,10 @@ pub fn Reader.replay(self, name: Str) -> Replay {
       if site.is_kept_whole(replayed.site.efforts, batch) {
         ends_confirmed(@entries[..at], batch, replayed.site.efforts[batch].size)
       }
+    }
+
+    invariant every batch, effort in replayed.site.efforts {
+      effort.progress == 0 or acknowledges(@entries, batch, effort.progress)
     }
 
     replayed.record(entry, line)

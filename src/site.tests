@@ -1,3 +1,5 @@
+import ./verdict { Rules }
+
 fn Site.play(edit self, lines: Str) {
   for line in lines.split(';') {
     entry = log.parse_line(line) else panic("a test's line isn't blank")
@@ -67,20 +69,32 @@ test "a line that was cut off in its size doesn't turn resent bytes into progres
 
 type Small = Int where 0 <= it <= 3
 
-// A byte is known by its batch, that batch's size and its position, however the lines are ordered.
+// A byte is known by its batch and its position, whatever the sizes and the order of the lines.
 test "no byte is new or is progress twice" (lines: List<(Bool, Small, Small, Bool)>) {
-  var site = Site.new(0), seen = Set<(Int, Int, Int)>(), kept = Set<(Int, Int, Int)>(), resent = 0
+  var site = Site.new(0), seen = Set<(Int, Int)>(), kept = Set<(Int, Int)>(), resent = 0
   for (is_other_batch, extra_size, count, is_send) in lines {
     (batch, size) = (Int(is_other_batch), 4 + extra_size)
     line = if is_send { "send {batch} 0-{count}/{size}" } else { "ack {batch} {count}/{size}" }
     site.play(line) catch SizeChanged { .. } { continue }
 
     for at in 0..count + Int(is_send) {
-      if is_send and seen.has((batch, size, at)) { resent += 1 }
-      if not is_send { kept.add((batch, size, at)) }
-      seen.add((batch, size, at))
+      if is_send and seen.has((batch, at)) { resent += 1 }
+      if not is_send { kept.add((batch, at)) }
+      seen.add((batch, at))
     }
 
     expect site.progress == kept.size and site.resent == resent
+  }
+}
+
+test "failing at one byte is stuck, whichever retries rebuild the batch" (
+  retries: List<(Small, Bool)>,
+) {
+  var site = Site.new(1)
+  for at, (extra_size, asks_first) in retries {
+    size = 90 + extra_size
+    if asks_first { site.play("ack 1 0/{size}") }
+    site.play("send 1 0-49/{size}; ack 1 40/{size}; disconnect")
+    expect (verdict.judge(site.efforts[1], Rules {}) == :stuck) == (at >= 3)
   }
 }
