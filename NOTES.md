@@ -20,10 +20,6 @@
   the site looks behind. The alternative is to believe the size that most lines give.
 - **Is a byte progress if it was lost, sent again and then kept?** It counts once, when the server
   first acknowledges it. Sending it again adds nothing, and neither does a second acknowledgment.
-- **Is a rebuilt batch new data?** With a size that it never had before, it's taken to be, so its bytes
-  count as progress again and not as resent. So if a client rebuilds a batch with a new size for every
-  retry, the history shows progress each time, and the batch is never called stuck. If real clients do
-  that, a batch's versions should share one effort.
 - **Is winning back dropped bytes getting anywhere?** It's taken not to be, since they're resent. The
   batch is "weak link, repeating" until it passes its old best, even if each attempt adds to the last.
 - **How many attempts are "repeated", and how near is "the same place"?** Three, and within 1% of the
@@ -39,6 +35,8 @@
 5. Only the server's latest word says what it has kept. Sending a batch never confirms it.
 6. Every byte that was sent is accounted for: it's kept, discarded or still awaiting an answer.
 7. A line that can't be used is never passed over in silence.
+8. No position in a batch counts as progress twice, however its size changes.
+9. A rebuilt batch is confirmed only once the server acknowledges all of its latest size.
 
 ## Other rules
 - The order of the lines decides everything. A date only labels a row of the history, as the clinic
@@ -49,7 +47,7 @@
   the log come before one that's merely unfinished.
 - A lower acknowledgment means that the server dropped bytes, even of a confirmed batch. The site then
   stops being current through that batch.
-- An acknowledgment counts for the batch's latest attempt, even after its disconnect.
+- An acknowledgment counts for the batch's latest attempt, even after its disconnect or a rebuild.
 - An acknowledgment answers only for bytes that were sent before it.
 - The server is believed when it acknowledges bytes that the log doesn't show being sent. The report
   counts them separately.
@@ -60,9 +58,9 @@
   is lower, the attempt has no more than the byte that it started from.
 - A stuck batch is blamed, and the link cleared, only if another batch made progress between the
   failures that were compared.
-- A batch that starts again from byte 0 with another size has been rebuilt. It begins a new effort, and
-  all of the old one counts as discarded. If it has had that size before, that effort goes on, with
-  nothing kept. Any other line that changes a size is skipped, unless the batch was empty.
+- A send from byte 0 with another size rebuilds a batch, and so does an acknowledgment of 0 bytes of
+  another size that isn't 0. Any other line that changes a size is skipped, unless the batch was empty,
+  and then it's a rebuild too. Skipped lines don't count toward "Its size changed".
 - If a line is skipped for changing a confirmed batch's size, none of that batch counts as kept until
   the server acknowledges it again. That line's date is used, for the history and "Last heard".
 - A line that doesn't parse names a batch if it has a number after `send` or `ack`, or before a word

@@ -57,6 +57,18 @@ oldest first. A line may begin with a date or a timestamp, and `#` starts a comm
 However near a failure was to that place, it doesn't count if a later attempt resumed from what it had
 left on the server, and the server then kept more.
 
+A batch that starts again from byte 0 with another size has been **rebuilt**. That ends any open attempt
+and leaves nothing kept, but it isn't reported as the server dropping bytes. A byte is known by its
+position, so progress, resent and discarded bytes, attempts and the verdict all run across the batch's
+sizes. Its size, its bytes left, being confirmed and the default for `--within` go by the latest. The
+last line under its verdict says how often the size changed.
+
+## Limits
+
+- A log can't tell whether a rebuilt batch holds new data. So a batch that was really repaired shows no
+  progress until it passes its old best, and may keep its old verdict until it gets farther or is
+  confirmed.
+
 ## What's proved, and what's tested
 
 The proofs start from each line as it was parsed, and stop at the numbers and verdicts that the
@@ -64,14 +76,17 @@ report is made from. They cover the runs that finish, and don't rule out a panic
 
 Proved, for any log:
 - **Progress.** Only an acknowledgment adds to a site's progress, and only by the bytes that no earlier
-  one covered. A batch counts afresh only with a size that it never had before. The history's latest
-  row gains just those bytes, its earlier rows never change, and its rows add up to the site's progress.
+  one of that batch covered, at any size. The history's latest row gains just those bytes, its earlier
+  rows never change, and its rows add up to the site's progress.
 - **Being current.** No batch that a line names is below the log's first. Every batch from there to the
   one that a site is current through was acknowledged in full, and no later line that parses
   acknowledges less of it or gives it another size. The next batch isn't wholly kept.
 - **What a line changes.** Each parsed line is applied once. A send or an acknowledgment changes only
   its own batch, and a disconnect ends every open attempt. Neither a send nor a disconnect confirms a
   batch.
+- **Rebuilds.** A rebuild leaves nothing kept, ends any open attempt, and keeps the batch's attempts,
+  its progress and which bytes were sent. It adds nothing to the bytes that the server dropped. The
+  batch is then confirmed only by an acknowledgment of all of its latest size.
 - **Attempts.** A send begins one just when none is open, or when it repeats a byte of the open one. An
   attempt gets farther just when it sends a new byte, or the server keeps more than it ever has.
 - **STUCK.** A batch is stuck only if its last three finished attempts (or `--stuck-after`) all failed

@@ -8,16 +8,8 @@ import ./verdict { Rules }
 import ./wording { bytes, number }
 
 pub fn render(state: Site, batch: BatchNumber, rules: Rules) -> Text {
-  latest = state.efforts.get(batch) else return "No usable line mentions batch {batch}.\n"
-  var text = ""
-  versions = state.replaced.keys().filter(version => version.batch == batch)
-  others = versions.map(version => state.replaced[version])
-  for earlier in others.sorted_by(effort => effort.attempts.first()?.line else 0) {
-    text += "An earlier version of batch {batch} had {bytes(earlier.size)}.\n"
-    text += attempt_table(earlier) + "\n"
-  }
-
-  text += "Batch {batch} has {bytes(latest.size)}.\n" + attempt_table(latest)
+  effort = state.efforts.get(batch) else return "No usable line mentions batch {batch}.\n"
+  text = "Batch {batch} has {bytes(effort.size)}.\n" + attempt_table(effort)
   text + "\n" + details.explain(state, batch, rules).join("\n  ") + "\n"
 }
 

@@ -1,21 +1,19 @@
 import ./helpers { replay_of }
 
-test "each attempt has a row, in each version of the batch" {
+test "each attempt has a row, whatever size the batch had" {
   state = replay_of(
     "send 1 0-49/90; ack 1 40/90; disconnect; send 1 40-49/90; " + "send 1 0-19/20; ack 1 20/20"
   ).site
 
   expect render(state, 1, Rules {}) == """
-    An earlier version of batch 1 had 90 bytes.
+    Batch 1 has 20 bytes.
     Line  From  To  Sent  Resent  Kept  Farther  End
        1     0  50    50       0    40  yes      disconnected
        4    40  50    10      10    40  no       went back
-
-    Batch 1 has 20 bytes.
-    Line  From  To  Sent  Resent  Kept  Farther  End
-       5     0  20    20       0    20  yes      confirmed
+       5     0  20    20      20    20  no       confirmed
 
     Batch 1 is confirmed.
+      Its size changed 1 time, last on line 5.
 
     """
 }

@@ -45,6 +45,8 @@ pub spec fn ByteSet.members_between(self, start: Int, end: Int) -> Int {
   range_list(start, end).count(byte => @has(byte))
 }
 
+pub spec fn ByteSet.member_count(self) -> Int { @members_between(0, Size.largest()) }
+
 pub fn ByteSet.count_between(self, start: Size, end: Size) -> Size {
   require start <= end
 
@@ -82,15 +84,14 @@ proof fn count_gap(set: ByteSet, start: Int, from: Int, to: Int) {
 }
 
 // Adding the bytes from `start` up to `end` raises a count by those of them that were new.
-pub proof fn count_after_adding(was: ByteSet, now: ByteSet, start: Int, end: Int, limit: Int) {
-  require 0 <= start <= end <= limit
+pub proof fn count_after_adding(was: ByteSet, now: ByteSet, start: Int, end: Int) {
+  require 0 <= start <= end <= Size.largest()
   require every byte: Int { now.has(byte) == (was.has(byte) or start <= byte < end) }
 
-  claim now.members_between(0, limit)
-    == was.members_between(0, limit) + end - start - was.members_between(start, end)
+  claim now.member_count() == was.member_count() + end - start - was.members_between(start, end)
 
   // The count splits into the bytes before the new ones, among them and after them.
   prove now.members_between(0, start) == was.members_between(0, start)
   prove now.members_between(start, end) == end - start
-  prove now.members_between(end, limit) == was.members_between(end, limit)
+  prove now.members_between(end, Size.largest()) == was.members_between(end, Size.largest())
 }

@@ -27,7 +27,7 @@ pub fn render(state: Site, rules: Rules, lists_all: Bool) -> Text {
 }
 
 fn describe_totals(state: Site) -> Text {
-  efforts = state.efforts.values() + state.replaced.values()
+  efforts = state.efforts.values()
   sent = efforts.sum(effort => effort.sent())
   kept = efforts.sum(effort => i128(effort.kept))
   discarded = efforts.sum(effort => effort.discarded())
@@ -76,6 +76,11 @@ pub fn explain(state: Site, batch: Size, rules: Rules) -> List<Text> {
 
   if effort.forgotten > 0 {
     lines.push("The server dropped at least {bytes(effort.forgotten)} that it had acknowledged.")
+  }
+
+  if effort.rebuilt_on.last() is some(line) {
+    times = effort.rebuilt_on.size.with_noun("time", "times")
+    lines.push("Its size changed {times}, last on line {line}.")
   }
 
   lines

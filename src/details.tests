@@ -26,7 +26,7 @@ test "the totals add up, and only unconfirmed batches are listed" {
 
 test "all of a batch's old version is discarded" {
   state = replay_of("send 1 0-9/20; ack 1 6/20; send 1 0-7/8; ack 1 8/8").site
-  expect describe_totals(state) == "Bytes sent: 18 (0 resent). Kept: 8. Discarded: 10.\n"
+  expect describe_totals(state) == "Bytes sent: 18 (8 resent). Kept: 8. Discarded: 10.\n"
 }
 
 test "a stuck batch says where, and whether the link carried anything else" {
@@ -47,11 +47,34 @@ test "a stuck batch says where, and whether the link carried anything else" {
   expect explanation(failures + "ack 3 5/5;" + retry)[3].starts_with("Other batches made progress")
 }
 
-test "a batch's failures outlast another version of it, whose progress doesn't clear the link" {
-  failure = "send 1 0-49/90; disconnect;"
+test "a batch's failures outlast another size, at which only old bytes were kept" {
+  failure = "send 1 0-49/90; ack 1 40/90; disconnect;"
   lines = explanation(failure.repeat(2) + "send 1 0-4/9; ack 1 5/9;" + failure.repeat(2))
-  expect lines[0] == "Batch 1 is stuck at byte 50, with 0 kept."
+  expect lines[0] == "Batch 1 is stuck at byte 50, with 40 kept."
   expect lines[3].starts_with("No other batch")
+}
+
+test "getting farther at another size ends a run of failures" {
+  failure = "send 1 0-49/90; disconnect;"
+  expect explanation(failure.repeat(2) + "send 1 0-4/9; ack 1 5/9;" + failure.repeat(2)) == [
+    "Batch 1 is slow, as on a weak link.",
+    "2 of its 5 attempts got farther than any before.",
+    "Since then, 2 failed without getting farther.",
+    "Its size changed 2 times, last on line 7.",
+  ]
+}
+
+test "a rebuild isn't a drop, and is mentioned last" {
+  expect explanation("ack 1 40/90; ack 1 30/90; ack 1 0/95; ack 1 0/90")[1..] == [
+    "The server dropped at least 10 bytes that it had acknowledged.",
+    "Its size changed 2 times, last on line 4.",
+  ]
+}
+
+test "the default tolerance goes by the latest size" {
+  stalls = [49, 49, 44, 39].map(last => "send 1 0-{last}/1000; disconnect;").join("")
+  expect explanation(stalls + "ack 1 0/999")[0].contains("fails at different places")
+  expect explanation(stalls + "ack 1 0/999; ack 1 0/1001")[0].contains("is stuck")
 }
 
 test "a repeating batch says where it failed, and what the server dropped" {

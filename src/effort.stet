@@ -1,4 +1,5 @@
-// Joins all the attempts to upload one batch into an effort, and accounts for their bytes.
+// Joins all the attempts to upload one batch into an effort, and accounts for their bytes. A byte
+// is known by its position, even if the batch is rebuilt with another size.
 import ./byte_set { ByteSet }
 import ./log { Span }
 
@@ -31,18 +32,20 @@ pub spec fn Attempt.ended_by(self, failure: Outcome, effort: Effort) -> Attempt 
 }
 
 pub type Effort {
-  pub readonly size: Size,
+  pub readonly size: Size,            // The latest, so earlier attempts may have gone beyond it.
   pub readonly kept: Size = 0,        // What the server last said that it has.
   pub readonly progress: Size = 0,    // The most that the server has ever said that it has.
   pub readonly forgotten: Total = 0,  // Bytes that the server acknowledged, and later didn't have.
   pub readonly unlogged: Total = 0,   // Bytes that the server acknowledged with no send in the log.
+  // The lines on which its size changed.
+  pub readonly rebuilt_on: List<Size> = [],
   pub readonly attempts: List<Attempt> = [],
   pub readonly ever_sent: ByteSet = ByteSet.new(),
   in_flight: ByteSet = ByteSet.new(),   // What the open attempt has sent, if there is one.
   unanswered: ByteSet = ByteSet.new(),  // The part of that which no later acknowledgment covered.
   answered: Size = 0,                   // How many attempts had begun by the latest acknowledgment.
 }
-  claim @kept <= @progress <= @size
+  claim @kept <= @progress and @kept <= @size
   claim @answered <= @attempts.size
   // The latest attempt never has less kept than the server's last word.
   claim if @attempts.last() is some(last) { last.kept >= @kept }
@@ -54,13 +57,15 @@ pub type Effort {
   claim every byte: Int {
     if @unanswered.has(byte) { @in_flight.has(byte) }
   }
+  claim every byte: Int {
+    if @in_flight.has(byte) { byte < @size }
+  }
   // Whatever is kept or on its way has been sent, and each byte was new just once.
   claim every byte: Int {
     if 0 <= byte < @progress or @in_flight.has(byte) { @ever_sent.has(byte) }
   }
   claim total_resent(@attempts) >= 0
-  claim total_sent(@attempts) + @unlogged
-    == total_resent(@attempts) + @ever_sent.members_between(0, @size)
+  claim total_sent(@attempts) + @unlogged == total_resent(@attempts) + @ever_sent.member_count()
 
 pub spec fn total_sent(attempts: [Attempt]) -> Int { attempts.sum(attempt => attempt.sent) }
 
@@ -136,7 +141,7 @@ pub fn Effort.send(edit self, span: Span, line: Size) -> Size {
 
   resent = @ever_sent.count_between(span.start, span.end)
   @ever_sent.add(span)
-  proof byte_set.count_after_adding(old @ever_sent, @ever_sent, span.start, span.end, @size)
+  proof byte_set.count_after_adding(old @ever_sent, @ever_sent, span.start, span.end)
   @in_flight.add(span)
   @unanswered.add(span)
 
@@ -208,7 +213,7 @@ pub fn Effort.acknowledge(edit self, kept: Size) -> Size {
   if kept > 0 {
     @unlogged += kept - @ever_sent.count_between(0, kept)
     @ever_sent.add(Span { start: 0, end: kept })
-    proof byte_set.count_after_adding(old @ever_sent, @ever_sent, 0, kept, @size)
+    proof byte_set.count_after_adding(old @ever_sent, @ever_sent, 0, kept)
   }
 
   // The latest attempt gets the credit even if it has ended, since a client often learns what the
@@ -256,6 +261,23 @@ pub fn Effort.abandon(edit self) {
   @kept = 0
 }
 
+// Starts the batch again with another size.
+pub fn Effort.rebuild(edit self, size: Size, line: Size) {
+  // Nothing is kept, but the server hasn't dropped anything, and no byte is new again.
+  claim @size == size and @kept == 0 and @forgotten == old @forgotten
+  claim @progress == old @progress and @ever_sent == old @ever_sent
+
+  // The attempts stay as they were, except that an open one ends.
+  claim @attempts.size == old @attempts.size
+  claim every at, attempt in old @attempts {
+    @attempts[at] == attempt.ended_by(:restarted, old self)
+  }
+
+  @abandon()
+  @size = size
+  @rebuilt_on.push(line)
+}
+
 pub fn Effort.has_open_attempt(self) -> Bool { @attempts.last()?.outcome == Outcome.open }
 
 fn Effort.end_attempt(edit self, failure: Outcome) {
@@ -301,10 +323,11 @@ pub fn Effort.awaiting(self) -> Size {
 // The bytes that were sent for nothing: lost on the way, duplicates, or forgotten by the server.
 pub fn Effort.discarded(self) -> Total {
   // The remainder is just the extra copies of each byte, and one more of each byte that's lost.
-  claim result == total_resent(@attempts) + range_list(0, @size).count(byte => @is_lost(byte))
+  claim result
+    == total_resent(@attempts) + range_list(0, Size.largest()).count(byte => @is_lost(byte))
   claim result >= 0
 
-  proof each_byte_has_one_fate(self, @size)
+  proof each_byte_has_one_fate(self, Size.largest())
   @sent() + @unlogged - @kept - @awaiting()
 }
 
@@ -317,6 +340,7 @@ proof fn each_byte_has_one_fate(effort: Effort, end: Int) {
   spec lost = range_list(0, end).count(byte => effort.is_lost(byte))
   claim effort.ever_sent.members_between(0, end) == min(effort.kept, end) + awaited + lost
   claim awaited == effort.unanswered.members_between(min(effort.kept, end), end)
+  claim awaited == range_list(0, min(end, effort.size)).count(byte => effort.is_awaited(byte))
 
   if end > 0 { each_byte_has_one_fate(effort, end - 1) }
 }

@@ -63,6 +63,8 @@ pub fn ModelAttempt.sent_to(self) -> Int {
 
 pub data ModelBatch {
   size: Int,
+  size_changes: Int = 0,
+  last_change_line: Int = 0,
   acks: List<Int> = [],
   seen: Set<Int> = Set(),
   sent: Int = 0,
@@ -220,7 +222,6 @@ pub data Model {
   skipped: List<Int> = [],
   named: Set<Int> = Set(),  // The batches on any line, even a skipped one.
   batches: Map<Int, ModelBatch> = Map(),
-  replaced: List<(Int, ModelBatch)> = [],
 }
 
 pub fn Model.new(bulk: Bulk) -> Model { Model { sizes: List.filled(batch_count, bulk.size) } }
@@ -301,25 +302,18 @@ fn Model.acknowledge(edit self, number: Int, kept: Int) {
   @accept(line, number)
 }
 
-// Begins the batch if it's new or rebuilt, and returns whether a line about it can be used.
+// Begins or rebuilds the batch if need be, and returns whether a line about it can be used.
 fn Model.admit(edit self, number: Int, is_from_start: Bool) -> Bool {
-  if @batches.get(number) is some(known) {
-    if known.size == @sizes[number] { return true }
-    if not is_from_start and known.size > 0 { return false }
-
-    var earlier = copy known
-    earlier.abandon()
-    @replaced.push((number, earlier))
-  }
-
   size = @sizes[number]
-  same = @replaced.find_where(((other, batch)) => other == number and batch.size == size)
-  @batches[number] = if same is some(at) { @replaced.remove(at).1 } else { ModelBatch { size } }
-  true
-}
+  edit batch = @batches.get_or_insert(number, ModelBatch { size })
+  if batch.size == size { return true }
+  if not is_from_start and batch.size > 0 { return false }
 
-pub fn Model.versions(self) -> List<ModelBatch> {
-  @batches.values() + @replaced.map(each => each.1)
+  batch.abandon()
+  batch.size = size
+  batch.size_changes += 1
+  batch.last_change_line = @lines.size + 1
+  true
 }
 
 pub fn Model.first_batch(self) -> Int { @named.keys().min() else 0 }
@@ -334,13 +328,12 @@ pub data Standing {
 }
 
 pub fn Model.standing(self) -> Standing {
-  versions = @versions()
   Standing {
     confirmed: @batches.keys().filter(number => @batches[number].is_confirmed()),
     newest: @batches.keys().max(),
     bytes_left: @batches.map((_, batch) => batch.size - batch.held.size).sum(),
-    progress: versions.sum(batch => batch.acks.max() else 0),
-    resent: versions.sum(batch => batch.resent),
+    progress: @batches.values().sum(batch => batch.acks.max() else 0),
+    resent: @batches.values().sum(batch => batch.resent),
   }
 }
 

@@ -71,7 +71,7 @@ fn details(site: Model, rules: Rules) -> List<Text> {
     lines.push("No usable line mentions {name_run(first, last)}.")
   }
 
-  lines.push(totals(site.versions()))
+  lines.push(totals(site.batches.values()))
   lines.push("Batch Size Kept Sent Resent Discarded Attempts Verdict")
   numbers = site.batches.keys().sorted()
   for number in numbers {
@@ -119,6 +119,13 @@ fn explanation(site: Model, number: Int, rules: Rules) -> List<Text> {
   if batch.dropped > 0 {
     amount = batch.dropped.with_noun("byte", "bytes")
     lines.push("The server dropped at least {amount} that it had acknowledged.")
+  }
+
+  if batch.size_changes > 0 {
+    noun = if batch.size_changes == 1 { "time" } else { "times" }
+    lines.push(
+      "Its size changed {batch.size_changes} {noun}, last on line {batch.last_change_line}."
+    )
   }
 
   lines

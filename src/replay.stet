@@ -161,8 +161,8 @@ pub fn Reader.replay(self, name: Str) -> Replay {
   claim Replay.record.calls.size == @entries.size
   claim every each in @skipped { lists(result.skipped, each.line) }
 
-  // No position is progress twice: all told, a batch adds no more than one acknowledgment covers.
-  claim result.site.progress == result.site.efforts.values().sum(effort => effort.progress)
+  // No position is progress twice: a batch's whole share of the site's progress is what a single
+  // acknowledgment covers.
   claim every batch, effort in result.site.efforts {
     effort.progress == 0 or acknowledges(@entries, batch, effort.progress)
   }

@@ -23,12 +23,6 @@ fn compare(expected: Model, rules: Rules) {
     expect effort.discarded() == batch.wasted() and batch.discarded >= 0
     expect verdict.judge(effort, rules) == batch.verdict(rules)
   }
-
-  expect state.replaced.size == expected.replaced.size
-  for (number, batch) in expected.replaced {
-    expect state.replaced[site.Version { batch: number, size: batch.size }].discarded()
-      == batch.wasted()
-  }
 }
 
 test "a replay agrees with the model after every step" (

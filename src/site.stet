@@ -10,17 +10,12 @@ pub data SizeChanged { batch: BatchNumber, size: Size }
 // bytes.
 pub data Backlog { batches: Int, bytes: Total }
 
-// A clinic may build a batch again. Only its size tells one version from another.
-pub data Version { batch: BatchNumber, size: Size }
-
 // A line on which a batch made progress.
 data Gain { line: Size, batch: BatchNumber }
 
 pub type Site {
   pub readonly newest_batch: BatchNumber? = none,
   pub readonly efforts: Map<BatchNumber, Effort> = Map(),
-  // The efforts at each batch's other versions.
-  pub readonly replaced: Map<Version, Effort> = Map(),
   pub readonly progress: Total = 0,
   pub readonly resent: Total = 0,
   pub readonly disconnects: Int = 0,
@@ -33,20 +28,9 @@ pub type Site {
     @confirmed.batches.has(batch) == is_kept_whole(@efforts, batch)
   }
   claim @bytes_left == @efforts.values().sum(effort => effort.size - effort.kept)
-  // A site's totals are those of its efforts, including the ones that were replaced.
-  claim @progress
-    == @efforts.values().sum(effort => effort.progress)
-      + @replaced.values().sum(effort => effort.progress)
-  claim @resent
-    == @efforts.values().sum(effort => total_resent(effort.attempts))
-      + @replaced.values().sum(effort => total_resent(effort.attempts))
-  claim every version, effort in @replaced {
-    effort.size == version.size and effort.kept == 0 and not effort.has_open_attempt()
-  }
-  // No version of a batch has a second effort, in which its bytes would count again.
-  claim every version, _ in @replaced {
-    @efforts.get(version.batch) is some(latest) and latest.size != version.size
-  }
+  // A site's totals are those of its efforts.
+  claim @progress == @efforts.values().sum(effort => effort.progress)
+  claim @resent == @efforts.values().sum(effort => total_resent(effort.attempts))
   // A disconnect will reach every open attempt.
   claim every batch, effort in @efforts {
     if effort.has_open_attempt() { @on_connection.has(batch) }
@@ -115,19 +99,13 @@ spec fn Site.has_other_size(self, batch: BatchNumber, size: Size) -> Bool {
   @efforts.get(batch) is some(effort) and effort.size != size and effort.size > 0
 }
 
-// The most that the server has ever acknowledged of one version of a batch.
-spec fn Site.high_mark(self, version: Version) -> Int {
-  if @efforts.get(version.batch) is some(effort) and effort.size == version.size {
-    effort.progress
-  } else {
-    @replaced.get(version)?.progress else 0
-  }
-}
+// The most that the server has ever acknowledged of a batch, at any size.
+spec fn Site.high_mark(self, batch: BatchNumber) -> Int { @efforts.get(batch)?.progress else 0 }
 
 // How far an event takes a batch beyond that.
 pub spec fn Site.gain_from(self, event: Event) -> Int {
   :ack(ack) = event else return 0
-  max(ack.kept - @high_mark(Version { batch: ack.batch, size: ack.size }), 0)
+  max(ack.kept - @high_mark(ack.batch), 0)
 }
 
 spec fn are_cut_off(efforts: Map<BatchNumber, Effort>, earlier: Map<BatchNumber, Effort>) -> Bool {
@@ -141,22 +119,20 @@ spec fn are_cut_off(efforts: Map<BatchNumber, Effort>, earlier: Map<BatchNumber,
 }
 
 // These three are only for the claims on `record`, which can't call a method that edits.
-fn Site.effort_or_new(self, batch: BatchNumber, size: Size) -> Effort {
-  if @efforts.get(batch) is some(effort) and effort.size == size {
-    effort
-  } else {
-    @replaced.get(Version { batch, size }) else Effort.new(size)
-  }
+fn Site.effort_with_size(self, batch: BatchNumber, size: Size, line: Size) -> Effort {
+  var effort = @efforts.get(batch) else Effort.new(size)
+  if effort.size != size { effort.rebuild(size, line) }
+  effort
 }
 
 fn Site.effort_after_send(self, send: Send, line: Size) -> Effort {
-  var effort = @effort_or_new(send.batch, send.size)
+  var effort = @effort_with_size(send.batch, send.size, line)
   _ = effort.send(send.span, line)
   effort
 }
 
-fn Site.effort_after_ack(self, ack: Ack) -> Effort {
-  var effort = @effort_or_new(ack.batch, ack.size)
+fn Site.effort_after_ack(self, ack: Ack, line: Size) -> Effort {
+  var effort = @effort_with_size(ack.batch, ack.size, line)
   _ = effort.acknowledge(ack.kept)
   effort
 }
@@ -174,7 +150,7 @@ pub fn Site.record(edit self, event: Event, line: Size) {
   }
 
   claim if succeeds and event is :ack(ack) {
-    @efforts.get(ack.batch) == (old self).effort_after_ack(ack)
+    @efforts.get(ack.batch) == (old self).effort_after_ack(ack, line)
   }
 
   claim if event.batch() is some(batch) {
@@ -189,12 +165,11 @@ pub fn Site.record(edit self, event: Event, line: Size) {
   // Only an acknowledgment is progress, and only for bytes that no earlier one covered.
   claim if succeeds { @progress == old @progress + (old self).gain_from(event) }
 
-  // What was acknowledged is never forgotten, even while the batch has another size.
+  // What was acknowledged is never forgotten, even if the batch's size changes.
   claim if succeeds {
-    every version: Version {
-      is_about = event is :ack(ack) and ack.batch == version.batch and ack.size == version.size
-      @high_mark(version)
-        == (old self).high_mark(version) + if is_about { (old self).gain_from(event) } else { 0 }
+    every batch: BatchNumber {
+      gain = if event.batch() == batch { (old self).gain_from(event) } else { 0 }
+      @high_mark(batch) == (old self).high_mark(batch) + gain
     }
   }
 
@@ -221,7 +196,7 @@ pub fn Site.withdraw(edit self, batch: BatchNumber) {
   require batch >= @first_batch() and @efforts.get(batch) is some(known) and known.size > 0
 
   claim not is_kept_whole(@efforts, batch)
-  claim every version: Version { @high_mark(version) == (old self).high_mark(version) }
+  claim every each: BatchNumber { @high_mark(each) == (old self).high_mark(each) }
   claim @progress == old @progress and @first_batch() == (old self).first_batch()
   claim every other: BatchNumber {
     other == batch or @efforts.get(other) == (old @efforts).get(other)
@@ -233,13 +208,13 @@ pub fn Site.withdraw(edit self, batch: BatchNumber) {
 }
 
 fn Site.send(edit self, send: Send, line: Size) {
-  @ensure_effort(send.batch, send.size, is_at_start: send.span.start == 0)
+  @ensure_effort(send.batch, send.size, line, is_at_start: send.span.start == 0)
   @resent += @efforts[send.batch].send(send.span, line)
   @on_connection.add(send.batch)
 }
 
 fn Site.acknowledge(edit self, ack: Ack, line: Size) {
-  @ensure_effort(ack.batch, ack.size, is_at_start: ack.kept == 0 and ack.size > 0)
+  @ensure_effort(ack.batch, ack.size, line, is_at_start: ack.kept == 0 and ack.size > 0)
 
   edit effort = @efforts[ack.batch]
   @bytes_left += effort.kept - ack.kept
@@ -273,23 +248,17 @@ fn Site.disconnect(edit self) {
   @disconnects += 1
 }
 
-// Begins an effort if the batch is new, or if it has been built again with another size. A changed
+// Begins an effort if the batch is new, and rebuilds the batch if it has another size. A changed
 // size anywhere but at the batch's start is more likely a damaged line, which mustn't confirm it.
 // An empty batch is the exception, since there's no other way for it to stop being confirmed.
-fn Site.ensure_effort(edit self, batch: BatchNumber, size: Size, is_at_start: Bool) {
+fn Site.ensure_effort(edit self, batch: BatchNumber, size: Size, line: Size, is_at_start: Bool) {
   require batch >= @first_batch()
 
   if @efforts.get(batch) is some(earlier) {
     if earlier.size == size { return }
     if not is_at_start and earlier.size > 0 { fail SizeChanged { batch, size: earlier.size } }
     @bytes_left -= earlier.size - earlier.kept
-
-    // If the batch has had this size before, its bytes aren't new, so that effort goes on.
-    next = @replaced.swap_remove(Version { batch, size }) else Effort.new(size)
-    var effort = replace(edit @efforts[batch], next)
-    effort.abandon()
-    version = Version { batch, size: effort.size }
-    @replaced[version] = effort
+    @efforts[batch].rebuild(size, line)
   } else {
     @efforts[batch] = Effort.new(size)
   }

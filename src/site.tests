@@ -43,13 +43,15 @@ test "a disconnect fails every batch that was being sent" {
   expect site.disconnects == 2
 }
 
-test "a batch that's built again starts a new effort" {
+test "a batch that's built again has nothing kept, and its bytes aren't new" {
   var site = Site.new(1)
   site.play("send 1 0-9/10; ack 1 10/10")
   site.play(each("send 1 0-3/8", "ack 1 0/8"))
   expect site.current_through() is none
   expect site.backlog() == Backlog { batches: 1, bytes: 8 }
-  expect site.replaced.size == 1 and site.resent == 0
+  site.play("send 1 4-7/8; ack 1 8/8")
+  expect site.current_through() == 1
+  expect site.progress == 10 and site.resent == site.efforts[1].sent() - 10
 }
 
 test "a line that was cut short can't confirm a batch" {
@@ -62,9 +64,10 @@ test "a line that was cut short can't confirm a batch" {
 test "a line that was cut off in its size doesn't turn resent bytes into progress" {
   var site = Site.new(1)
   site.play("send 1 0-499/1000; ack 1 500/1000; disconnect")
-  site.play(each("ack 1 0/10", "send 1 0-49/100"))
+  (cut_off, its_bytes) = each(("ack 1 0/10", 0), ("send 1 0-49/100", 50))
+  site.play(cut_off)
   site.play("send 1 0-499/1000; ack 1 500/1000")
-  expect site.progress == 500 and site.resent == 500
+  expect site.progress == 500 and site.resent == 500 + its_bytes
 }
 
 type Small = Int where 0 <= it <= 3

@@ -24,6 +24,12 @@ awk 'BEGIN { for (n = 0; n < 500000; n++) print "send 1 0-599/1000\ndisconnect" 
 awk 'BEGIN { for (n = 0; n < 500000; n++) printf "send 1 0-599/%d\ndisconnect\n", 1000 + n % 2 }' |
   expect_row 'stdin none 1 1 batch unknown batch 1: STUCK'
 
+# One batch has a new size for every retry.
+awk 'BEGIN {
+  for (size = 1000; size < 301000; size++) printf "send 1 0-599/%d\nack 1 400/%d\ndisconnect\n", size, size
+}' | expect_row 'stdin none 1 1 batch unknown batch 1: STUCK'
+grep -qF 'Its size changed 299,999 times, last on line 899998.' out
+
 # The server loses everything, and the site uploads it all again.
 awk 'BEGIN {
   for (round = 0; round < 2; round++)
