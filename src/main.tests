@@ -366,3 +366,52 @@ test "a confirmed batch that grows isn't confirmed by its old size" with scenari
 
   expect_report("-", input, expected)
 }
+
+test "a carriage return alone ends a line, and its comment" with scenarios {
+  expected = """
+    Site   Current through  Newest  Backlog    Last heard  Status
+    stdin             none       2  2 batches  unknown     batch 1: unfinished
+
+    == stdin ==
+    The log covers batches 1 to 2, with 0 disconnects.
+    Bytes sent: 5 (0 resent), and 5 that the log doesn't show. Kept: 0. Discarded: 5. Awaiting an answer: 5.
+
+    Batch  Size  Kept  Sent  Resent  Discarded  Attempts  Verdict
+        1     5     0     0       0          5         0  unfinished
+        2    10     0     5       0          0         1  unfinished
+
+    Batch 1 is unfinished, and it's too early to say why.
+      The server dropped at least 5 bytes that it had acknowledged.
+
+    Batch 2 is unfinished, and it's too early to say why.
+
+    Backlog history
+    When       Current through  Progress  Resent  Disconnects  Bytes left  Backlog
+    lines 1-3             none         5       0            0          15        2  ##
+
+    """
+
+  expect_report("-", "ack 1 5/5 # done\rsend 2 0-4/10\rack 1 0/5\r", expected)
+}
+
+test "mixed line ends each count as one line" with scenarios {
+  stdout = """
+    Site   Current through  Newest  Backlog    Last heard  Status
+    stdin                1       1  0 batches  unknown     all confirmed (1 line skipped)
+
+    == stdin ==
+    The log covers batch 1, with 0 disconnects.
+    Bytes sent: 5 (0 resent). Kept: 5. Discarded: 0.
+
+    Backlog history
+    When       Current through  Progress  Resent  Disconnects  Bytes left  Backlog
+    lines 2-5                1         5       0            0           0        0
+
+    """
+
+  stderr = "syncs: -:4: skipped: expected send, ack or disconnect\n"
+  with_tool(() => {
+    expect run_command("-", input: "# clinic log\rsend 1 0-4/5\r\n\rnoise\nack 1 5/5\r\n")
+      == CommandResult { exit_code: 1, stdout, stderr }
+  })
+}
