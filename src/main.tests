@@ -415,3 +415,37 @@ test "mixed line ends each count as one line" with scenarios {
       == CommandResult { exit_code: 1, stdout, stderr }
   })
 }
+
+table LineEnd | characters: Str {
+  lf          | "\n"
+  cr_lf       | "\r\n"
+  cr          | "\r"
+}
+
+table SampleLine | content: Str {
+  blank          | ""
+  comment        | "# ack 2 10/10"
+  noise          | "no carrier"
+  send           | "2027-01-04 send 2 0-4/10"
+  confirm        | "ack 1 5/5 # done"
+  drop           | "ack 1 0/5"
+  disconnect     | "disconnect"
+}
+
+test "a log gives the same report and line numbers, whichever line ends it uses" (
+  lines: List<(SampleLine, LineEnd)>,
+  unended: SampleLine,
+) with scenarios {
+  var mixed = "", plain = ""
+  for (line, end) in lines {
+    // Here the two ends would be a single CR LF, so a space keeps them apart.
+    if mixed.ends_with("\r") and line is :blank and end is :lf { mixed += " " }
+    mixed += line.content + end.characters
+    plain += line.content + "\n"
+  }
+
+  with_tool(() => {
+    expect run_command("--all -", input: mixed + unended.content)
+      == run_command("--all -", input: plain + unended.content)
+  })
+}
