@@ -29,7 +29,8 @@ error.
 ## The log
 
 Each file is one site's, and `-` is standard input. To join a site's rotated logs, pipe them in,
-oldest first. A line may begin with a date or a timestamp, and `#` starts a comment.
+oldest first. LF, CR LF and a lone CR each end one line, even mixed in one log. A line may begin with a
+date or a timestamp, and `#` starts a comment.
 
     2027-01-04T08:00:00Z send 42 0-32767/90000  # batch 42 has 90000 bytes, and 0 to 32767 were sent
     2027-01-04T08:00:09Z ack 42 16384/90000     # the server has durably stored its first 16384
@@ -101,7 +102,7 @@ Proved, for any log:
   is, and otherwise the line changes nothing.
 
 Only tested:
-- Parsing a line, and finding the batch that a skipped line names.
+- Splitting a log into lines, parsing each, and finding the batch that a skipped line names.
 - The number of batches in the backlog, and which are missing from the log.
 - Where the history's rows begin and end, and their Resent and Disconnects columns.
 - "Slow" against "unfinished", the evidence for each verdict, and which batch the overview names.

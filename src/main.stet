@@ -36,7 +36,11 @@ fn site_name(file_name: Str) -> Str {
 
 fn read_log(file: cli.FileOrDash) -> Replay {
   var reader = replay.Reader.new()
-  io.reader_or_stdin(file.path()).each_line(line => reader.add_line(line))
+  io.reader_or_stdin(file.path()).each_line(piece => {
+    // each_line splits at LF and CR LF, but a lone CR ends a line too.
+    for line in piece.split('\r') { reader.add_line(line) }
+  })
+
   result = reader.replay(site_name(file.text()))
   for skipped in result.skipped {
     message = "{file.text()}:{skipped.line}: skipped: {skipped.reason}"

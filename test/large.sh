@@ -16,6 +16,15 @@ awk 'BEGIN {
     printf "send %d 0-599/1000\nack %d 400/1000\ndisconnect\nsend %d 400-999/1000\nack %d 1000/1000\n", b, b, b, b
 }' | expect_row 'stdin 200000 200000 0 batches unknown all confirmed'
 
+# A million lines with each other line end. Their odd length makes some reads stop between CR and LF.
+for end in '\r' '\r\n'; do
+  awk -v ORS="$end" 'BEGIN {
+    for (n = 0; n < 1000000; n++) print "ack 1 5/5"
+    print "ack 1 0/6"
+  }' | expect_row 'stdin none 1 1 batch unknown batch 1: unfinished'
+  grep -qF 'last on line 1000001.' out
+done
+
 # One batch fails half a million times.
 awk 'BEGIN { for (n = 0; n < 500000; n++) print "send 1 0-599/1000\ndisconnect" }' |
   expect_row 'stdin none 1 1 batch unknown batch 1: STUCK'
