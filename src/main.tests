@@ -449,3 +449,33 @@ test "a log gives the same report and line numbers, whichever line ends it uses"
       == run_command("--all -", input: plain + unended.content)
   })
 }
+
+test "a time of day may follow a date, but no other word may" with scenarios {
+  input = """
+    2027-01-04 08:00:00 send 1 0-4/5
+    2027-01-05 8:00:09,250 ack 1 5/5
+    2027-01-05 23:59:00-03:00 disconnect
+    2027-01-06 noon disconnect
+
+    """
+
+  stdout = """
+    Site   Current through  Newest  Backlog    Last heard  Status
+    stdin                1       1  0 batches  2027-01-05  all confirmed (1 line skipped)
+
+    == stdin ==
+    The log covers batch 1, with 1 disconnect.
+    Bytes sent: 5 (0 resent). Kept: 5. Discarded: 0.
+
+    Backlog history
+    When        Current through  Progress  Resent  Disconnects  Bytes left  Backlog
+    2027-01-04             none         0       0            0           5        1  #
+    2027-01-05                1         5       0            1           0        0
+
+    """
+
+  stderr = "syncs: -:4: skipped: expected send, ack or disconnect\n"
+  with_tool(() => {
+    expect run_command("-", input: input) == CommandResult { exit_code: 1, stdout, stderr }
+  })
+}
