@@ -14,6 +14,30 @@ test "the date is the one that the clinic wrote" {
     == Entry { date: time.Date.of(2027, 1, 4), event: :disconnect }
 }
 
+// All that a replay learns from a line.
+fn reading_of(line: Str) -> (Entry?, Problem?, BatchNumber?) {
+  entry = parse_line(line) catch problem { return (none, problem, salvage_batch(line)) }
+  (entry, none, none)
+}
+
+type Hour = Int where 0 <= it <= 99
+
+test "a line reads the same with a T or a space before its time" (hour: Hour, rest: Text) {
+  date = each("2027-01-04", "2027-02-30")
+  clock = "{hour.zero_pad(each(1, 2))}:{rest.words().list().join("")}"
+  event = each("send 7 0-4/5", "ack 7 5/5", "disconnect", "ack 7 6/5", "PM disconnect", "")
+  expect reading_of("{date} {clock} {event}") == reading_of("{date}T{clock} {event}")
+}
+
+test "only one time of day is ignored, and only straight after a date with no T" {
+  word = each("noon", "8", "0800", "123:00", ":00", "8h:00", "-8:00", "08:00 08:00", "08:00 UTC")
+  expect parse_line("2027-01-04 {word} disconnect") fails :unknown_event
+  expect parse_line("2027-01-04{each("T", "T08:00")} 08:00 disconnect") fails :unknown_event
+  expect parse_line("2027-01-04 08:00") fails :unknown_event
+  expect parse_line("2027-01-04 disconnect 08:00") fails :bad_disconnect
+  expect parse_line("08:00 disconnect") fails :bad_date
+}
+
 test "each mistake is named" {
   expect parse_line([0xff]) fails :not_text
   expect parse_line("2027-02-30 disconnect") fails :bad_date

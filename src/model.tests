@@ -31,6 +31,7 @@ table Day      | stamp: Str                  | label: Str {
   monday       | "2027-01-04"                | "2027-01-04"
   monday_night | "2027-01-04T23:59:00-08:00" | "2027-01-04"
   tuesday      | "2027-01-05T00:30:00+03:00" | "2027-01-05"
+  tuesday_noon | "2027-01-05 12:00:00,250"   | "2027-01-05"
   far_off      | "9999-12-31"                | "9999-12-31"
 }
 
