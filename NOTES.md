@@ -37,7 +37,8 @@
 7. A line that can't be used is never passed over in silence.
 8. No position in a batch counts as progress twice, however its size changes.
 9. A rebuilt batch is confirmed only once the server acknowledges all of its latest size.
-10. A log gives the same report whichever line ends it uses.
+10. A log gives the same report whichever line ends it uses, and whether a T or a space comes before its
+    times.
 
 ## Other rules
 - The order of the lines decides everything. A date only labels a row of the history, as the clinic

@@ -30,10 +30,11 @@ error.
 
 Each file is one site's, and `-` is standard input. To join a site's rotated logs, pipe them in,
 oldest first. LF, CR LF and a lone CR each end one line, even mixed in one log. A line may begin with a
-date or a timestamp, and `#` starts a comment.
+date or a timestamp, and `#` starts a comment. The time of day is ignored. It follows a T, or else is
+the one word straight after the date, if that begins with one or two digits and a colon.
 
     2027-01-04T08:00:00Z send 42 0-32767/90000  # batch 42 has 90000 bytes, and 0 to 32767 were sent
-    2027-01-04T08:00:09Z ack 42 16384/90000     # the server has durably stored its first 16384
+    2027-01-04 08:00:09 ack 42 16384/90000      # the server has durably stored its first 16384
     disconnect
 
 ## What the words mean

@@ -45,7 +45,8 @@ pub fn parse_line(line: [u8]) -> Entry? {
   words = text.words().list()
   first = try words.first()
   if first[0].is_digit() {
-    Entry { date: parse_date(first), event: parse_event(words[1..]) }
+    has_time_word = not first.has('T') and words.get(1) is some(second) and is_time_of_day(second)
+    Entry { date: parse_date(first), event: parse_event(words[1 + Int(has_time_word)..]) }
   } else {
     Entry { date: none, event: parse_event(words) }
   }
@@ -73,6 +74,12 @@ pub fn salvage_batch(line: [u8]) -> BatchNumber? {
 fn parse_date(word: Str) -> time.Date {
   (date, _) = word.cut('T')
   time.Date.parse(date) else fail Problem.bad_date
+}
+
+// It begins with one or two digits and a colon. As after a T, the rest isn't looked at.
+fn is_time_of_day(word: Str) -> Bool {
+  (hour, some(_)) = word.cut(':') else return false
+  1 <= hour.size <= 2 and hour.bytes.all(byte => byte.is_digit())
 }
 
 fn parse_event(words: [Str]) -> Event {
