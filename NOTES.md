@@ -1,30 +1,11 @@
 # Notes
 
 ## Open questions
-- **What do the real logs look like?** The spec gives no format, so README.md defines one, with just
-  sends, acknowledgments and disconnects. It supposes that a byte range names its batch's size, as
-  HTTP's Content-Range does, and that an acknowledgment says how much of the batch's start the server
-  has stored. Dates are optional.
-- **Are batches numbered without gaps, and what about those before the log?** A number that the log
-  skips counts as an unconfirmed batch. Batches below the log's lowest number are left out, and the
-  report says where the log starts. Batches above its highest can't be seen, so the real backlog may
-  be larger.
-- **Should a damaged line hold a site back?** It does in two cases, until the line is mended, since
-  that seemed safer than looking too current. If it names a batch below the log's others, the log starts
-  there, even if it was only cut off inside its number, as `send 4` for `send 42`. If it gives a
-  confirmed batch another size, that batch is unconfirmed. But a line that doesn't parse does nothing
-  more, so after `ack 1 5/5`, either `ack 1 0/` or `send 2 0-` leaves "all confirmed (1 line skipped)".
-  The alternative is to count every batch that such a line names as unconfirmed.
-- **Which size is right when lines disagree?** The first, until the batch starts again from byte 0. So
-  if that first line was cut off in its size, the good lines that resume the batch are all skipped, and
-  the site looks behind. The alternative is to believe the size that most lines give.
-- **Is a byte progress if it was lost, sent again and then kept?** It counts once, when the server
-  first acknowledges it. Sending it again adds nothing, and neither does a second acknowledgment.
-- **Is winning back dropped bytes getting anywhere?** It's taken not to be, since they're resent. The
-  batch is "weak link, repeating" until it passes its old best, even if each attempt adds to the last.
-- **How many attempts are "repeated", and how near is "the same place"?** Three, and within 1% of the
-  batch's size but no more than 65,536 bytes. Both are guesses, so both have an option. One attempt that
-  went farther than the rest hides a stuck batch until it's no longer among the last twelve.
+- **How much did an unanswered attempt keep, straight after a rebuild?** Nothing, since a rebuild leaves
+  nothing kept. So if a client rebuilds for every retry and only some answers arrive, the answered and
+  unanswered attempts are at different places, even if all broke off at one byte. The batch is then
+  "weak link, repeating" while just one or two of those compared were answered. The alternative is to
+  compare such an attempt only by how far it sent.
 
 ## Rules that must always hold
 1. Resent bytes never count as progress.
@@ -41,6 +22,12 @@
     times.
 
 ## Other rules
+- The log's format is the one in README.md, with just sends, acknowledgments and disconnects. A byte
+  range names its batch's size, an acknowledgment says how much of the batch's start the server has
+  stored, and dates are optional.
+- A batch number that the log skips counts as an unconfirmed batch. Batches below the log's lowest
+  number are left out, and the report says where the log starts. Batches above its highest can't be
+  seen, so the real backlog may be larger.
 - The order of the lines decides everything. A date only labels a row of the history, as the clinic
   wrote it, and a line with no date has the one before's. "Last heard" is the last usable line's date.
 - The history has a row for each day with an event, or for each connection until a date appears.
@@ -49,23 +36,33 @@
   the log come before one that's merely unfinished.
 - A lower acknowledgment means that the server dropped bytes, even of a confirmed batch. The site then
   stops being current through that batch.
+- A byte that was lost and sent again is progress once, when the server first acknowledges it.
+- Winning back dropped bytes is neither progress nor getting farther. After enough such attempts, the
+  batch is "weak link, repeating" until it passes its old best, even if each adds to the last.
 - An acknowledgment counts for the batch's latest attempt, even after its disconnect or a rebuild.
 - An acknowledgment answers only for bytes that were sent before it.
 - The server is believed when it acknowledges bytes that the log doesn't show being sent. The report
   counts them separately.
 - Sending a confirmed batch again counts as resent, and never as a failure.
+- By default, "repeated" is three attempts, and "the same place" is within 1% of the batch's latest size
+  but no more than 65,536 bytes.
 - A place is both how far an attempt sent and how much the server kept of the batch. The attempts that
-  are compared are the last four times `--stuck-after`.
+  are compared are the last four times `--stuck-after`, so one that went farther than the rest hides a
+  stuck batch until it's no longer among them.
 - An attempt that got no answer has what the server last said that it kept. If the server's next word
-  is lower, the attempt has no more than the byte that it started from.
+  is lower, the attempt has no more than the byte that it started from. A rebuild isn't such a word, and
+  the attempts after one have nothing kept until the server answers.
 - A stuck batch is blamed, and the link cleared, only if another batch made progress between the
   failures that were compared.
 - A send from byte 0 with another size rebuilds a batch, and so does an acknowledgment of 0 bytes of
   another size that isn't 0. Any other line that changes a size is skipped, unless the batch was empty,
   and then it's a rebuild too. Skipped lines don't count toward "Its size changed".
+- So when lines disagree, the first size is believed until a rebuild. If that line was cut off in its
+  size, the good lines that resume the batch are all skipped, and the site looks behind.
 - If a line is skipped for changing a confirmed batch's size, none of that batch counts as kept until
   the server acknowledges it again. That line's date is used, for the history and "Last heard".
 - A line that doesn't parse names a batch if it has a number after `send` or `ack`, or before a word
   with a slash. It can only lower the log's first batch: it doesn't raise the newest, and its date isn't
-  used.
+  used. So `send 4`, cut from `send 42`, holds a site back until it's mended, but after `ack 1 5/5`,
+  either `ack 1 0/` or `send 2 0-` leaves "all confirmed (1 line skipped)".
 - A line with a number above 2^56 is skipped.

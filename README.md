@@ -70,6 +70,8 @@ last line under its verdict says how often the size changed.
 - A log can't tell whether a rebuilt batch holds new data. So a batch that was really repaired shows no
   progress until it passes its old best, and may keep its old verdict until it gets farther or is
   confirmed.
+- Very many separate byte ranges in one batch are slow, since the time can grow with the square of their
+  number: 200,000 in descending order take about 10 seconds. A million ordinary lines take under one.
 
 ## What's proved, and what's tested
 
@@ -104,6 +106,7 @@ Proved, for any log:
 
 Only tested:
 - Splitting a log into lines, parsing each, and finding the batch that a skipped line names.
+- How often a batch's size changed, and on which line.
 - The number of batches in the backlog, and which are missing from the log.
 - Where the history's rows begin and end, and their Resent and Disconnects columns.
 - "Slow" against "unfinished", the evidence for each verdict, and which batch the overview names.
@@ -113,4 +116,5 @@ Only tested:
 On generated logs, the whole `--all` report is compared with that of a model that follows every byte.
 Those logs have up to four batches of up to 200 bytes, with rebuilt batches, damaged lines, dates that
 jump, `--within` and `--stuck-after`. `--batch`, the shorter report, several sites and large numbers are
-tested by examples.
+tested by examples. Other generated logs must give the same report with any mix of line ends, and
+generated lines must read the same with a T or a space before their time.
