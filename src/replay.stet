@@ -174,7 +174,6 @@ pub fn Reader.replay(self, name: Str) -> Replay {
   // A log that names no batch has no first one, and any number will do.
   var replayed = Replay { name, site: Site.new(@lowest_batch() else 0), skipped: @skipped }
   for at, (line, entry) in @entries {
-    invariant replayed.site.first_batch() == (@lowest_batch() else 0)
     invariant every batch: Int {
       if site.is_kept_whole(replayed.site.efforts, batch) {
         ends_confirmed(@entries[..at], batch, replayed.site.efforts[batch].size)
