@@ -44,8 +44,9 @@ the one word straight after the date, if that begins with one or two digits and 
 - **Progress** counts a byte once, the first time that the server keeps it.
 - **Resent** bytes had been sent or acknowledged before. **Discarded** bytes were sent for nothing:
   lost on the way, duplicates, or dropped by the server after it acknowledged them.
-- An **attempt** fails at a disconnect, or when the client goes back over bytes that it sent in that
-  attempt. It **gets farther** if it sends a new byte, or the server keeps more than it ever has.
+- An **attempt** fails at a disconnect or a rebuild, or when the client goes back over bytes that it
+  sent in that attempt. It **gets farther** if it sends a new byte, or the server keeps more than it
+  ever has.
 - The **backlog** is the unconfirmed batches from the log's lowest number to its highest. The
   lowest may be on a line that was skipped.
 
