@@ -1,11 +1,7 @@
 # Notes
 
 ## Open questions
-- **How much did an unanswered attempt keep, straight after a rebuild?** Nothing, since a rebuild leaves
-  nothing kept. So if a client rebuilds for every retry and only some answers arrive, the answered and
-  unanswered attempts are at different places, even if all broke off at one byte. The batch is then
-  "weak link, repeating" while just one or two of those compared were answered. The alternative is to
-  compare such an attempt only by how far it sent.
+None.
 
 ## Rules that must always hold
 1. Resent bytes never count as progress.
@@ -20,6 +16,10 @@
 9. A rebuilt batch is confirmed only once the server acknowledges all of its latest size.
 10. A log gives the same report whichever line ends it uses, and whether a T or a space comes before its
     times.
+11. The worklist never says to wait while any batch in the backlog is STUCK, repeating or missing, and its
+    next step is never `none` for a site with a backlog.
+12. While a site waits on the same batch, no later line makes it fewer days behind, whether a retry, a
+    rebuild or a wrong date.
 
 ## Other rules
 - The log's format is the one in README.md, with just sends, acknowledgments and disconnects. A byte
@@ -28,8 +28,13 @@
 - A batch number that the log skips counts as an unconfirmed batch. Batches below the log's lowest
   number are left out, and the report says where the log starts. Batches above its highest can't be
   seen, so the real backlog may be larger.
-- The order of the lines decides everything. A date only labels a row of the history, as the clinic
-  wrote it, and a line with no date has the one before's. "Last heard" is the last usable line's date.
+- In the report, the order of the lines decides everything. A date only labels a row of the history, as
+  the clinic wrote it, and a line with no date has the one before's. "Last heard" is the last usable
+  line's date, even if the worklist wouldn't believe it.
+- In the worklist, only the lines that the history uses have a day or name a batch. So a skipped line
+  doesn't end a silence, start the days behind or cause "check its clock", unless it unconfirmed a batch.
+- Progress on a line that has no day doesn't count toward the worklist's wait.
+- Counts of days have no commas.
 - The history has a row for each day with an event, or for each connection until a date appears.
 - A site is named by its log's path, without `.log`.
 - The overview names the batch with the worst verdict, and of those the earliest. Batches missing from
@@ -51,7 +56,9 @@
   stuck batch until it's no longer among them.
 - An attempt that got no answer has what the server last said that it kept. If the server's next word
   is lower, the attempt has no more than the byte that it started from. A rebuild isn't such a word, and
-  the attempts after one have nothing kept until the server answers.
+  the attempts after one have nothing kept until the server answers. So if a client rebuilds for every
+  retry, and just one or two of the compared attempts are answered, the batch may be "weak link,
+  repeating" though all broke off at one byte.
 - A stuck batch is blamed, and the link cleared, only if another batch made progress between the
   failures that were compared.
 - A send from byte 0 with another size rebuilds a batch, and so does an acknowledgment of 0 bytes of
@@ -60,7 +67,8 @@
 - So when lines disagree, the first size is believed until a rebuild. If that line was cut off in its
   size, the good lines that resume the batch are all skipped, and the site looks behind.
 - If a line is skipped for changing a confirmed batch's size, none of that batch counts as kept until
-  the server acknowledges it again. That line's date is used, for the history and "Last heard".
+  the server acknowledges it again. That line's date is used, for the history, "Last heard" and the
+  worklist.
 - A line that doesn't parse names a batch if it has a number after `send` or `ack`, or before a word
   with a slash. It can only lower the log's first batch: it doesn't raise the newest, and its date isn't
   used. So `send 4`, cut from `send 42`, holds a site back until it's mended, but after `ack 1 5/5`,
