@@ -101,3 +101,11 @@ test "failing at one byte is stuck, whichever retries rebuild the batch" (
     expect (verdict.judge(site.efforts[1], Rules {}) == :stuck) == (at >= 3)
   }
 }
+
+test "an unanswered attempt after a rebuild has nothing kept" {
+  var site = Site.new(1)
+  for size in [90, 91] { site.play("send 1 0-49/{size}; ack 1 40/{size}; disconnect") }
+  for size in [92, 93] { site.play("send 1 0-49/{size}; disconnect") }
+  expect site.efforts[1].attempts.map(attempt => attempt.kept) == [40, 40, 0, 0]
+  expect verdict.judge(site.efforts[1], Rules {}) == :repeating
+}
