@@ -1,3 +1,4 @@
+import time { Date }
 import ./replay { Replay }
 
 // Replays a log whose lines end in semicolons.
@@ -8,3 +9,5 @@ pub fn replay_of(lines: Str) -> Replay {
   expect result.skipped.is_empty()
   result
 }
+
+pub fn date_of(text: Str) -> Date { Date.parse(text) else panic("a test's date is valid") }

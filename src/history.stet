@@ -2,7 +2,7 @@
 import time
 import unicode
 import ./effort { Total }
-import ./log { Entry }
+import ./log { BatchNumber, Entry }
 import ./site { Backlog, Site }
 import ./wording { number }
 
@@ -10,18 +10,19 @@ const recent_period_count = 14
 const bar_width = 20
 
 // How a site stood at the end of a period. The totals are from the start of the log.
-data Period {
+pub data Period {
   date: time.Date?,
   first_line: Size,
   last_line: Size,
   current_through: Int?,
+  newest_batch: BatchNumber?,
   backlog: Backlog,
   progress: Total,
   resent: Total,
   disconnects: Int,
 }
 
-pub type History { periods: List<Period> = [], is_disconnected: Bool = false }
+pub type History { pub readonly periods: List<Period> = [], is_disconnected: Bool = false }
 
 pub fn History.new() -> History { History {} }
 
@@ -74,6 +75,7 @@ pub fn History.record(edit self, entry: Entry, line: Size, state: Site) {
     first_line,
     last_line: line,
     current_through: state.current_through(),
+    newest_batch: state.newest_batch,
     backlog: state.backlog(),
     progress: state.progress,
     resent: state.resent,

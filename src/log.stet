@@ -22,7 +22,7 @@ pub fn Event.batch(self) -> BatchNumber? {
   }
 }
 
-// A date only labels an event. Clinics' clocks go wrong, so the order of the lines is what counts.
+// Clinics' clocks go wrong, so events are taken in the order of their lines, whatever their dates.
 pub data Entry { date: time.Date?, event: Event }
 
 // The reasons that a line can't be used.
