@@ -3,11 +3,13 @@ import cli
 import io
 import printf
 import system
+import time
 import ./attempts
 import ./details
 import ./overview
 import ./replay { Replay }
 import ./verdict { Repeats, Rules }
+import ./worklist
 
 // Shows how current each clinic is, and why its uploads don't finish. Give one log for each site.
 data Options {
@@ -17,12 +19,18 @@ data Options {
   // how many failures with no advance make a batch stuck
   stuck_after: Repeats = verdict.default_stuck_after,
   within: Size?,  // how far apart the same place may be, by default 1% of a batch up to 65536
-}
+  // in place of the report, list who is furthest behind and what to do, if today is DATE
+  worklist: time.Date?,
+} where worklist is none or (not all and batch is none), "--worklist can't go with --all or --batch"
 
 type Logs = List<cli.FileOrDash> where it.size > 0
 
 Options is cli.Cli {
-  logs as "LOG", batch as "--batch N", stuck_after as "--stuck-after N", within as "--within BYTES"
+  logs as "LOG",
+  batch as "--batch N",
+  stuck_after as "--stuck-after N",
+  within as "--within BYTES",
+  worklist as "--worklist DATE"
 }
 
 const exit_lines_skipped = 1
@@ -52,6 +60,8 @@ fn read_log(file: cli.FileOrDash) -> Replay {
 
 fn render(replays: [Replay], options: Options) -> Text {
   rules = Rules { stuck_after: options.stuck_after, within: options.within }
+  if options.worklist is some(today) { return worklist.render(replays, today) }
+
   var report = overview.render(replays, rules)
   for each in replays {
     report += "\n== {printf.replace_control_chars(each.name)} ==\n"
@@ -65,8 +75,17 @@ fn render(replays: [Replay], options: Options) -> Text {
   report
 }
 
+fn report_usage(error: cli.Error) -> u8 {
+  // If DATE is forgotten, a lone log is taken for it, and cli would only say that there's no log.
+  if error.reason is :too_few and Env.args().any(word => word.starts_with("--worklist")) {
+    return cli.report(cli.invalid("syncs", "--worklist needs a DATE and at least one LOG"))
+  }
+
+  cli.report(error)
+}
+
 fn main() -> u8 {
-  options = cli.read<Options>("syncs") catch e { return cli.report(e) }
+  options = cli.read<Options>("syncs") catch e { return report_usage(e) }
   replays = options.logs.map(file => read_log(file)) catch e {
     return io.report(exit_unreadable, "syncs: {e}")
   }

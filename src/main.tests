@@ -479,3 +479,21 @@ test "a time of day may follow a date, but no other word may" with scenarios {
     expect run_command("-", input: input) == CommandResult { exit_code: 1, stdout, stderr }
   })
 }
+
+test "a worklist needs a date, and can't go with --all or --batch" with scenarios {
+  arguments = each(
+    "--worklist 2027-02-30 -",
+    "--worklist 20270107 -",
+    "--worklist 2027-01-07T08:00:00Z -",
+    "--worklist fine.log",
+    "- --worklist",
+    "--worklist 2027-01-07 --batch 1 -",
+    "--all --worklist 2027-01-07 -",
+  )
+
+  with_tool(() => {
+    result = run_command(arguments, input: "ack 1 5/5\n")
+    expect result.exit_code == 2 and result.stdout == ""
+    expect result.stderr.lines()[0].contains("--worklist")
+  })
+}

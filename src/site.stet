@@ -70,6 +70,12 @@ pub fn Site.backlog(self) -> Backlog {
   Backlog { batches: covered - @confirmed.batches.size, bytes: @bytes_left }
 }
 
+// The backlog's lowest batch, or none if there's no backlog.
+pub fn Site.waiting_on(self) -> Int? {
+  gap = @confirmed.first_gap()
+  if gap <= try @newest_batch { gap } else { none }
+}
+
 // The runs of numbers below the newest that no usable line mentions, as their first and last.
 pub fn Site.missing_batches(self) -> List<(Int, Int)> {
   var runs = List<(Int, Int)>(), expected: Int = @first_batch()
@@ -84,6 +90,10 @@ pub fn Site.missing_batches(self) -> List<(Int, Int)> {
 pub fn Site.has_other_progress(self, batch: BatchNumber, after: Size, before: Size) -> Bool {
   later = @gains[@gains.partition_point(gain => gain.line <= after)..]
   later.first_where(gain => gain.batch != batch) is some(next) and next.line < before
+}
+
+pub fn Site.last_progress_line(self, batch: Int) -> Size? {
+  @gains.last_where(gain => gain.batch == batch)?.line
 }
 
 // The event gives a batch that has bytes another size, without starting it again from the first.
