@@ -123,8 +123,7 @@ fn explain_stuck(state: Site, batch: Size, effort: Effort, rules: Rules) -> List
   place = verdict.farthest_place(compared)
   reached = verdict.count_reaching(compared, rules.tolerance(effort.size))
 
-  // Progress after the stalls is no evidence, since the link may only just have come back.
-  evidence = if state.has_other_progress(batch, recent[0].line, recent[recent.size - 1].line) {
+  evidence = if is_link_cleared(state, batch, rules) {
     "Other batches made progress meanwhile, so suspect this batch and not the link."
   } else {
     "No other batch made progress meanwhile, so a link that's down could look the same."
@@ -136,6 +135,13 @@ fn explain_stuck(state: Site, batch: Size, effort: Effort, rules: Rules) -> List
     "{reached} of the last {recent.size} broke off there, and none got past it.",
     evidence,
   ]
+}
+
+// Whether a stuck batch is itself to be suspected. Progress after its stalls is no evidence, since
+// the link may only just have come back.
+pub fn is_link_cleared(state: Site, batch: Size, rules: Rules) -> Bool {
+  recent = verdict.recent_stalls(state.efforts[batch].attempts, rules)
+  state.has_other_progress(batch, recent[0].line, recent[recent.size - 1].line)
 }
 
 fn describe_stalls(effort: Effort) -> Text {

@@ -10,18 +10,13 @@ pub fn render(replays: [Replay], rules: Rules) -> Text {
     ["Site", "Current through", "Newest", "Backlog", "Last heard", "Status"],
   ]
   for each in replays {
-    var status = describe_status(each.site, rules)
-    if not each.skipped.is_empty() {
-      status += " ({each.skipped.size.with_noun("line", "lines")} skipped)"
-    }
-
     rows.push([
       each.name,
       wording.batch_or_none(each.site.current_through()),
       wording.batch_or_none(each.site.newest_batch),
       each.site.backlog().batches.with_noun("batch", "batches"),
       each.history.last_date().map(date => "{date}") else "unknown",
-      status,
+      describe_status(each.site, rules) + wording.skipped_note(each.skipped.size),
     ])
   }
 

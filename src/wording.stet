@@ -15,5 +15,10 @@ pub fn batch_run(first: Int, last: Int) -> Text {
   if first == last { "batch {first}" } else { "batches {first} to {last}" }
 }
 
+// What follows a site's status, if any of its lines were skipped.
+pub fn skipped_note(line_count: Size) -> Text {
+  if line_count == 0 { "" } else { " ({line_count.with_noun("line", "lines")} skipped)" }
+}
+
 expect bytes(1) == "1 byte"
 expect bytes(i128(1) << 70) == "1,180,591,620,717,411,303,424 bytes"
