@@ -60,7 +60,7 @@ fn read_log(file: cli.FileOrDash) -> Replay {
 
 fn render(replays: [Replay], options: Options) -> Text {
   rules = Rules { stuck_after: options.stuck_after, within: options.within }
-  if options.worklist is some(today) { return worklist.render(replays, today) }
+  if options.worklist is some(today) { return worklist.render(replays, rules, today) }
 
   var report = overview.render(replays, rules)
   for each in replays {

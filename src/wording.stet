@@ -7,6 +7,11 @@ pub fn bytes(total: Total) -> Text {
   if total == 1 { "1 byte" } else { "{number(total)} bytes" }
 }
 
+// Unlike other counts, these have no commas.
+pub fn days(count: Total) -> Text {
+  if count == 1 { "1 day" } else { "{count} days" }
+}
+
 pub fn batch_or_none(batch: Int?) -> Text {
   if batch is some(known) { "{known}" } else { "none" }
 }

@@ -4,7 +4,7 @@ const today = date_of("2027-01-07")
 
 // The worklist's rows for these logs, with no names and no alignment.
 fn rows_of(logs: [Str]) -> List<Text> {
-  printed = render(logs.map(lines => replay_of(lines)), today)
+  printed = render(logs.map(lines => replay_of(lines)), Rules {}, today)
   printed.lines()[1..].map(line => line.words().list()[1..].join(" "))
 }
 
@@ -33,4 +33,26 @@ test "the last progress is that of the batch that's waited on" {
   )
 
   expect rows_of([lines])[0].starts_with(expected)
+}
+
+test "counts of days have no commas" {
+  expect rows_of(["2000-01-01 ack 1 9/9", "2027-01-07 ack 1 1/1001"])
+    == ["9868 - - call the site: silent for 9868 days", "0 1 2027-01-07 wait about 7000 days"]
+}
+
+test "the batch to look at is the lowest that's suspected, and needn't be the one waited on" {
+  link_down = "send 1 0-4/9; disconnect;".repeat(4)
+  link_up =
+    List.filled_by(4, at => "send 3 0-4/9; send 2 0-4/9; ack 4 {at}/9; disconnect;").join("")
+  expect rows_of(["2027-01-01 {link_down} 2027-01-07 {link_up}"]) == ["6 1 none look at batch 2"]
+}
+
+test "a moving site isn't told to wait if a later batch is stuck, repeating or missing" {
+  (later, step) = each(
+    ("send 2 0-4/9; disconnect;".repeat(4), "check the link"),
+    ([8, 2, 6, 4].map(last => "send 2 0-{last}/9; disconnect;").join(""), "check the link"),
+    ("ack 5 9/9; ack 3 9/9", "find batch 2"),
+  )
+
+  expect rows_of(["2027-01-07 ack 1 5/9; {later}"]) == ["0 1 2027-01-07 {step}"]
 }
