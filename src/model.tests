@@ -27,11 +27,14 @@ fn position(offset: Int, size: Int) -> Int {
 type Damage = cut_short | too_long | bad_date | misspelled
 
 // A day is drawn in any order, as from a clock that jumps, and dates just the next line.
-table Day      | stamp: Str                  | label: Str {
+pub table Day  | stamp: Str                  | label: Str {
   monday       | "2027-01-04"                | "2027-01-04"
   monday_night | "2027-01-04T23:59:00-08:00" | "2027-01-04"
   tuesday      | "2027-01-05T00:30:00+03:00" | "2027-01-05"
   tuesday_noon | "2027-01-05 12:00:00,250"   | "2027-01-05"
+  friday       | "2027-01-08"                | "2027-01-08"
+  next_monday  | "2027-01-11"                | "2027-01-11"
+  long_ago     | "1999-12-31"                | "1999-12-31"
   far_off      | "9999-12-31"                | "9999-12-31"
 }
 
@@ -211,7 +214,7 @@ pub fn ModelBatch.verdict(self, rules: Rules) -> Verdict {
   }
 }
 
-pub data UsedLine { line: Int, date: Text?, batch: Int?, after: Standing }
+pub data UsedLine { line: Int, date: Text?, is_dated: Bool, batch: Int?, after: Standing }
 
 pub fn UsedLine.is_disconnect(self) -> Bool { @batch is none }
 
@@ -266,8 +269,9 @@ fn Model.write(edit self, line: Str) {
 // Writes a line that shows in the history.
 fn Model.accept(edit self, line: Str, batch: Int?) {
   date = @next_day.map(day => "{day.label}") else @used.last()?.date
+  is_dated = @next_day is not none
   @write(line)
-  @used.push(UsedLine { line: @lines.size, date, batch, after: @standing() })
+  @used.push(UsedLine { line: @lines.size, date, is_dated, batch, after: @standing() })
 }
 
 fn Model.skip(edit self, line: Str) {

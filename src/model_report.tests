@@ -169,23 +169,27 @@ fn explain_stalls(site: Model, number: Int, rules: Rules) -> List<Text> {
 
   wall = batch.compared(rules).map(each => each.sent_to()).max() else panic("it has stalls")
   most_kept = batch.compared(rules).map(each => each.kept).max() else panic("it has stalls")
-  last = recent.size - 1
-  meanwhile = site.used.filter(each => recent[0].line <= each.line <= recent[last].line)
-  has_other_gain = any at in 1..meanwhile.size {
-    meanwhile[at].batch != number
-      and meanwhile[at].after.progress > meanwhile[at - 1].after.progress
-  }
 
   [
     "Batch {number} is stuck at byte {wall}, with {most_kept} kept.",
     since,
     "{batch.count_at_wall(rules)} of the last {recent.size} broke off there, and none got past it.",
-    if has_other_gain {
+    if is_suspected(site, number, rules) {
       "Other batches made progress meanwhile, so suspect this batch and not the link."
     } else {
       "No other batch made progress meanwhile, so a link that's down could look the same."
     },
   ]
+}
+
+pub fn is_suspected(site: Model, number: Int, rules: Rules) -> Bool {
+  recent = site.batches[number].stalls().last_items(4 * rules.stuck_after)
+  last = recent.size - 1
+  meanwhile = site.used.filter(each => recent[0].line <= each.line <= recent[last].line)
+  any at in 1..meanwhile.size {
+    meanwhile[at].batch != number
+      and meanwhile[at].after.progress > meanwhile[at - 1].after.progress
+  }
 }
 
 fn spread(sorted: [Int]) -> Text {

@@ -1,4 +1,6 @@
 import ./helpers { date_of, replay_of }
+import ./model { Bulk, Day, Model, Step, Within }
+import ./model_worklist
 
 const today = date_of("2027-01-07")
 
@@ -55,4 +57,39 @@ test "a moving site isn't told to wait if a later batch is stuck, repeating or m
   )
 
   expect rows_of(["2027-01-07 ack 1 5/9; {later}"]) == ["0 1 2027-01-07 {step}"]
+}
+
+// Some logs begin with a date and progress on batch 0, or else few sites would be told to wait.
+table Opening | has_date: Bool | has_batch: Bool {
+  bare        | false          | false
+  dated       | true           | false
+  with_batch  | true           | true
+}
+
+test "a worklist agrees with the model after every step, on each of twelve days" (
+  opening: Opening,
+  steps: List<(Day?, Step)>,
+  bulk: Bulk,
+  is_strict: Bool,
+  within: Within?,
+) {
+  rules = Rules { stuck_after: if is_strict { 2 } else { 3 }, within }
+  var expected = Model.new(bulk)
+  if opening.has_date { expected.step(:date(:monday)) }
+  if opening.has_batch { expected.step(:ack(0, 1)) }
+  for (day, step) in steps {
+    if day is some(given) { expected.step(:date(given)) }
+    expected.step(step)
+    compare(expected, rules)
+  }
+}
+
+fn compare(expected: Model, rules: Rules) {
+  var reader = replay.Reader.new()
+  for line in expected.lines { reader.add_line(line) }
+  replays = [reader.replay("clinic")]
+  for date in date_of("2027-01-04").through(date_of("2027-01-15")) {
+    printed = render(replays, rules, date).lines()[1].words().list().join(" ")
+    expect printed == "clinic {model_worklist.row(expected, rules, date)}"
+  }
 }
