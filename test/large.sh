@@ -3,11 +3,15 @@
 # that some step has become quadratic.
 set -eu
 
+check_row() {
+  row=$(sed -n 2p out | tr -s ' ')
+  [ "$row" = "$1" ] || { echo "expected '$1', but got '$row'"; exit 1; }
+}
+
 # Reads a log from standard input, and checks its row of the overview.
 expect_row() {
   timeout 20 "$PROGRAM" --all - > out
-  row=$(sed -n 2p out | tr -s ' ')
-  [ "$row" = "$1" ] || { echo "expected '$1', but got '$row'"; exit 1; }
+  check_row "$1"
 }
 
 # A million lines, in which every batch is interrupted once.
@@ -51,3 +55,28 @@ awk 'BEGIN {
   for (n = 0; n < 1000; n++) print "send 72057594037927936 0-72057594037927935/72057594037927936"
 }' | expect_row 'stdin 0 72057594037927936 72,057,594,037,927,936 batches unknown batch 72057594037927936: STUCK'
 grep -qF 'Bytes sent: 72,057,594,037,927,936,000' out
+
+# Reads a log from standard input, and checks its row of the worklist.
+expect_worklist_row() {
+  timeout 20 "$PROGRAM" --worklist 2027-01-07 - > out
+  check_row "$1"
+}
+
+# A million lines, in which the clock is reset on every other one.
+awk 'BEGIN {
+  for (b = 1; b <= 500000; b++) printf "2027-01-06 ack %d 1/2\n1970-01-01 ack %d 2/2\n", b, b
+  print "ack 500001 0/1000000"
+}' | expect_worklist_row 'stdin 1 500001 none wait about 7 days (check its clock)'
+
+# A hundred thousand stuck batches, of which only the last is suspected.
+awk 'BEGIN {
+  for (b = 1; b <= 100000; b++)
+    for (n = 0; n < 4; n++) printf "2027-01-07 send %d 0-4/9\ndisconnect\n", b
+  print "ack 0 9/9\nsend 100000 0-4/9\ndisconnect"
+}' | expect_worklist_row 'stdin 0 1 none look at batch 100000'
+
+# A wait that's too long for 64 bits.
+awk 'BEGIN {
+  print "2027-01-07 ack 0 1/1"
+  for (b = 1; b <= 1000; b++) printf "ack %d 0/72057594037927936\n", b
+}' | expect_worklist_row 'stdin 0 1 none wait about 504403158265495552000 days'
