@@ -6,7 +6,7 @@ const batch_count = 4
 
 type Number = Int where 0 <= it < batch_count
 type Offset = Int where 0 <= it < 4
-type Kept = Int where 0 <= it <= 4
+pub type Kept = Int where 0 <= it <= 4
 type Times = Int where 1 <= it <= 4
 pub type Within = Int where 0 <= it <= 3
 

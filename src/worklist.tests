@@ -1,5 +1,5 @@
 import ./helpers { date_of, replay_of }
-import ./model { Bulk, Day, Model, Step, Within }
+import ./model { Bulk, Day, Kept, Model, Step, Within }
 import ./model_worklist
 
 const today = date_of("2027-01-07")
@@ -84,10 +84,41 @@ test "a worklist agrees with the model after every step, on each of twelve days"
   }
 }
 
-fn compare(expected: Model, rules: Rules) {
+// A site that takes its batches in order gets the last of the next steps, which others seldom
+// reach.
+test "an orderly site's worklist agrees with the model" (answers: List<(Day?, Kept)>, bulk: Bulk) {
+  var expected = Model.new(bulk), batch = 0
+  for (day, kept) in answers {
+    if day is some(given) { expected.step(:date(given)) }
+    expected.step(:ack(batch, kept))
+    if expected.batches[batch].is_confirmed() and batch < 3 { batch += 1 }
+    compare(expected, Rules {})
+  }
+}
+
+test "a longer log never has a site fewer days behind on the same batch" (
+  steps: List<(Day?, Step)>,
+  bulk: Bulk,
+) {
+  var written = Model.new(bulk), first_answers = Map<Int, Int?>()
+  for (day, step) in steps {
+    if day is some(given) { written.step(:date(given)) }
+    written.step(step)
+    replayed = replay_model(written)
+    batch = replayed.site.waiting_on() else continue
+    behind = days_behind(replayed.site, Calendar.new(replayed.history, today))
+    expect first_answers.get_or_insert(batch, behind) == behind
+  }
+}
+
+fn replay_model(written: Model) -> Replay {
   var reader = replay.Reader.new()
-  for line in expected.lines { reader.add_line(line) }
-  replays = [reader.replay("clinic")]
+  for line in written.lines { reader.add_line(line) }
+  reader.replay("clinic")
+}
+
+fn compare(expected: Model, rules: Rules) {
+  replays = [replay_model(expected)]
   for date in date_of("2027-01-04").through(date_of("2027-01-15")) {
     printed = render(replays, rules, date).lines()[1].words().list().join(" ")
     expect printed == "clinic {model_worklist.row(expected, rules, date)}"
