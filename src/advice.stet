@@ -2,6 +2,7 @@
 import ./calendar { Calendar }
 import ./details
 import ./effort { Total }
+import ./log { BatchNumber }
 import ./site { Site }
 import ./verdict { Rules }
 
@@ -28,6 +29,18 @@ pub fn days_behind(state: Site, days: Calendar) -> Int? {
 }
 
 pub fn next_step(state: Site, days: Calendar, rules: Rules) -> NextStep {
+  // Nobody is told to wait for a batch that's missing or getting nowhere, or to ignore a backlog.
+  claim every batch: BatchNumber {
+    if result is :wait(_) and state.has_in_backlog(batch) {
+      state.efforts.get(batch) is some(effort)
+        and verdict.judge(effort, rules) is :slow | :unfinished
+    }
+  }
+
+  claim every batch: Int {
+    if state.has_in_backlog(batch) { result is not :nothing }
+  }
+
   if days.last_day() is some(last) and days.days_since(last) > grace_days {
     return :call_silent(days.days_since(last))
   }
@@ -53,7 +66,7 @@ pub fn next_step(state: Site, days: Calendar, rules: Rules) -> NextStep {
   estimate_wait(state.backlog().bytes, days.recent_progress(pace_days))
 }
 
-fn lowest_suspect(state: Site, rules: Rules) -> Size? {
+fn lowest_suspect(state: Site, rules: Rules) -> BatchNumber? {
   stuck = state.efforts.keys().filter(batch => verdict.judge(state.efforts[batch], rules) is :stuck)
   stuck.filter(batch => details.is_link_cleared(state, batch, rules)).min()
 }
@@ -65,6 +78,12 @@ fn is_moving(state: Site, days: Calendar, batch: Int) -> Bool {
 }
 
 fn estimate_wait(bytes_left: Total, recent_progress: Total) -> NextStep {
+  // It's the fewest whole days that would clear the bytes, at the pace of the last week.
+  claim if bytes_left >= 0 and recent_progress > 0 {
+    result is :wait(days)
+      and (days - 1) * recent_progress < bytes_left * 7 <= days * recent_progress
+  }
+
   if recent_progress == 0 { return :check_link }
   :wait((bytes_left * pace_days + recent_progress - 1) / recent_progress)
 }

@@ -31,6 +31,11 @@ pub type Site {
   // A site's totals are those of its efforts.
   claim @progress == @efforts.values().sum(effort => effort.progress)
   claim @resent == @efforts.values().sum(effort => total_resent(effort.attempts))
+  // The newest batch is the highest that has an effort.
+  claim every batch, _ in @efforts {
+    @newest_batch is some(newest) and @confirmed.first_batch <= batch <= newest
+  }
+  claim if @newest_batch is some(newest) { @efforts.has(newest) }
   // A disconnect will reach every open attempt.
   claim every batch, effort in @efforts {
     if effort.has_open_attempt() { @on_connection.has(batch) }
@@ -70,16 +75,39 @@ pub fn Site.backlog(self) -> Backlog {
   Backlog { batches: covered - @confirmed.batches.size, bytes: @bytes_left }
 }
 
+pub spec fn Site.has_in_backlog(self, batch: Int) -> Bool {
+  @newest_batch is some(newest)
+    and @first_batch() <= batch <= newest
+    and not is_kept_whole(@efforts, batch)
+}
+
 // The backlog's lowest batch, or none if there's no backlog.
 pub fn Site.waiting_on(self) -> Int? {
+  claim if result is some(lowest) { @has_in_backlog(lowest) }
+  claim every batch: Int {
+    if @has_in_backlog(batch) { result is some(lowest) and lowest <= batch }
+  }
+
   gap = @confirmed.first_gap()
   if gap <= try @newest_batch { gap } else { none }
 }
 
 // The runs of numbers below the newest that no usable line mentions, as their first and last.
 pub fn Site.missing_batches(self) -> List<(Int, Int)> {
+  claim if result.is_empty() {
+    every batch: BatchNumber {
+      if @has_in_backlog(batch) { @efforts.has(batch) }
+    }
+  }
+
   var runs = List<(Int, Int)>(), expected: Int = @first_batch()
-  for batch in @efforts.keys().sorted() {
+  logged = @efforts.keys().sorted()
+  for at, batch in logged {
+    invariant every each in logged[..at] { each < expected }
+    invariant every each: BatchNumber {
+      if runs.is_empty() and @first_batch() <= each < expected { @efforts.has(each) }
+    }
+
     if batch > expected { runs.push((expected, batch - 1)) }
     expected = batch + 1
   }
