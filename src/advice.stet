@@ -1,8 +1,10 @@
 // Decides how far behind a site is, and what a volunteer should do about it.
+import time { Date }
 import ./calendar { Calendar }
 import ./details
 import ./effort { Total }
 import ./log { BatchNumber }
+import ./replay { Replay }
 import ./site { Site }
 import ./verdict { Rules }
 
@@ -26,6 +28,21 @@ pub type NextStep =
 pub fn days_behind(state: Site, days: Calendar) -> Int? {
   batch = state.waiting_on() else try state.newest_batch
   days.days_since(try days.day_reaching(batch))
+}
+
+// While a site waits on the same batch, later lines don't change how many days behind it is.
+// Replay.record claims that every line continues the history.
+pub proof fn days_behind_are_kept(earlier: Replay, later: Replay, today: Date) {
+  require later.history.continues(earlier.history)
+  require earlier.site.waiting_on() is not none
+  require later.site.waiting_on() == earlier.site.waiting_on()
+
+  claim days_behind(later.site, Calendar.new(later.history, today))
+    == days_behind(earlier.site, Calendar.new(earlier.history, today))
+
+  if earlier.site.waiting_on() is some(batch) {
+    calendar.day_reaching_is_kept(earlier.history, later.history, today, batch)
+  }
 }
 
 pub fn next_step(state: Site, days: Calendar, rules: Rules) -> NextStep {

@@ -7,14 +7,31 @@ import ./history { History, Period }
 const first_believable_year = 2000
 
 pub type Calendar {
-  today: Date,
-  periods: [Period],
+  pub readonly today: Date,
+  pub readonly periods: [Period],
   days: List<Date?>,  // For each period, the date that was last believed.
+}
+  claim @days.size == @periods.size
+  claim every at, day in @days { day == believed_day(@periods, at, @today) }
+
+spec fn believed_day(periods: [Period], at: Int, today: Date) -> Date? {
+  claim if result is some(day) { day.year >= 2000 and day <= today }
+
+  period = try periods.get(at)
+  before = believed_day(periods, at - 1, today)
+  date = period.date else return before
+  is_wrong = date > today or date.year < 2000 or (before is some(last) and date < last)
+  if is_wrong { before } else { date }
 }
 
 pub fn Calendar.new(past: History, today: Date) -> Calendar {
+  claim result.today == today and result.periods == past.periods
+
   var days = List<Date?>(), believed: Date? = none
-  for period in past.periods {
+  for at, period in past.periods {
+    invariant days.size == at and believed == believed_day(past.periods, at - 1, today)
+    invariant every each, day in days { day == believed_day(past.periods, each, today) }
+
     if period.date is some(date) and is_believable(date, believed, today) { believed = date }
     days.push(believed)
   }
@@ -41,7 +58,26 @@ pub fn Calendar.day_of_line(self, line: Size) -> Date? {
 
 // The day of the first line that names this batch or a higher one.
 pub fn Calendar.day_reaching(self, batch: Int) -> Date? {
+  claim every at, period in @periods {
+    if period.has_reached(batch)
+        and every before in @periods[..at] { not before.has_reached(batch) } {
+      result == believed_day(@periods, at, @today)
+    }
+  }
+
   @days[try @periods.find_where(period => period.newest_batch is some(newest) and newest >= batch)]
+}
+
+pub proof fn day_reaching_is_kept(earlier: History, later: History, today: Date, batch: Int) {
+  require later.continues(earlier)
+  require earlier.periods.last() is some(last) and last.has_reached(batch)
+
+  claim Calendar.new(later, today).day_reaching(batch)
+    == Calendar.new(earlier, today).day_reaching(batch)
+
+  prove every at in 0..earlier.periods.size {
+    believed_day(later.periods, at, today) == believed_day(earlier.periods, at, today)
+  }
 }
 
 // The site's progress in the last `day_count` days, of which today is one.

@@ -22,6 +22,11 @@ pub data Period {
   disconnects: Int,
 }
 
+// Some line so far has named this batch or a higher one.
+pub spec fn Period.has_reached(self, batch: Int) -> Bool {
+  @newest_batch is some(newest) and newest >= batch
+}
+
 pub type History { pub readonly periods: List<Period> = [], is_disconnected: Bool = false }
 
 pub fn History.new() -> History { History {} }
@@ -30,11 +35,22 @@ pub spec fn History.row_count(self) -> Int { @periods.size }
 
 // The last row shows the site as it stands.
 pub spec fn History.ends_with(self, state: Site) -> Bool {
-  last = @periods.last() else return state.progress == 0
+  last = @periods.last() else return state.progress == 0 and state.newest_batch is none
   last.current_through == state.current_through()
+    and last.newest_batch == state.newest_batch
     and last.backlog == state.backlog()
     and (last.progress, last.resent, last.disconnects)
       == (state.progress, state.resent, state.disconnects)
+}
+
+// Each of the earlier history's rows keeps its date, and only its last can gain a newer batch.
+pub spec fn History.continues(self, earlier: History) -> Bool {
+  @periods.size >= earlier.periods.size and every at, was in earlier.periods {
+    now = @periods[at]
+    now.date == was.date
+      and (was.newest_batch else -1) <= (now.newest_batch else -1)
+      and (at == earlier.periods.size - 1 or now.newest_batch == was.newest_batch)
+  }
 }
 
 // What a row has in the Progress column, or 0 if there's no such row.

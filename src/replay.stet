@@ -44,6 +44,9 @@ fn Replay.record(edit self, entry: Entry, line: Size) {
 
   claim Site.record.calls.size == 1 and Site.record(event: entry.event, line: line) called
 
+  // No line changes when a batch first appeared, which the worklist's days behind rely on.
+  claim @history.continues(old @history)
+
   // The history's progress grows only by newly acknowledged bytes, and only in its last row.
   spec gain = if is_skipped { 0 } else { (old @site).gain_from(entry.event) }
   claim every at: Size {

@@ -181,6 +181,7 @@ pub fn Site.record(edit self, event: Event, line: Size) {
   claim fails == (old self).conflicts_with(event)
   claim if fails { identical(self, old self) }
   claim @first_batch() == (old self).first_batch()
+  claim ((old @newest_batch) else -1) <= (@newest_batch else -1)
 
   // A send or an acknowledgment reaches its own batch, and changes no other.
   claim if succeeds and event is :send(send) {
