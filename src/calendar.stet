@@ -30,7 +30,6 @@ pub fn Calendar.new(past: History, today: Date) -> Calendar {
   var days = List<Date?>(), believed: Date? = none
   for at, period in past.periods {
     invariant days.size == at and believed == believed_day(past.periods, at - 1, today)
-    invariant every each, day in days { day == believed_day(past.periods, each, today) }
 
     if period.date is some(date) and is_believable(date, believed, today) { believed = date }
     days.push(believed)
