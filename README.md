@@ -19,6 +19,7 @@ for each verdict, and its backlog history.
 |-|-|
 | `--batch N` | Lists each attempt at batch N, as in `tmp/main --batch 42 examples/hilltop.log` |
 | `--all` | Lists confirmed batches too, and the whole history and not just its last 14 rows |
+| `--worklist DATE` | Prints the worklist in place of the report. It can't go with `--batch` or `--all` |
 | `--stuck-after N` | How many failures with no advance make a batch stuck (3) |
 | `--within BYTES` | How far apart two failures at "the same place" may be (1% of the batch, up to 65,536) |
 
@@ -66,8 +67,49 @@ position, so progress, resent and discarded bytes, attempts and the verdict all 
 sizes. Its size, its bytes left, being confirmed and the default for `--within` go by the latest. The
 last line under its verdict says how often the size changed.
 
+## The worklist
+
+`tmp/main --worklist 2027-01-07 examples/*.log` says who is furthest behind and what to do, where that
+DATE is today.
+
+    Site                Days behind  Waiting on  Last progress  Next step
+    examples/riverbend            4           6  2027-01-03     check the link, then batch 6
+    examples/hilltop              3          42  2027-01-04     look at batch 42
+    examples/lakeside             2          18  2027-01-06     wait about 3 days
+
+Unknown days behind come first, and then the most days. Ties go to the backlog with more batches, and
+then to the order given.
+
+Only the lines that the history uses count. Taken in order, a date is believed unless it's after DATE,
+before 2000, or earlier than the last believed one. A line's **day** is the date last believed, and lines
+before any have no day. Every event still counts, whatever its date.
+
+- **Days behind** run to DATE from the first line that names the waited-on batch or a higher one, or with
+  no backlog, the newest batch. They're `unknown` if there's no such line, or it has no day.
+- **Waiting on** is the backlog's lowest batch.
+- **Last progress** is the day when that batch last made progress. It's `none` if it never has, and
+  `unknown` if that line has no day.
+- **Next step** is the first of these that applies, and names the lowest batch that fits. After it come
+  the number of skipped lines, if any, and `(check its clock)` if a date wasn't believed.
+
+| Next step | When |
+|-|-|
+| `call the site: silent for 9 days` | Its last line's day is more than 3 days before DATE |
+| `look at batch 42` | That batch is STUCK, and the report would say to suspect it |
+| `find batch 42` | That batch is in the backlog, but missing from the log |
+| `check the link, then batch 42` | It's more than 3 days behind, and the waited-on batch made no progress on DATE or the 3 days before |
+| `check the link` | Any batch is STUCK or "weak link, repeating" |
+| `check the log` | Its days behind are unknown |
+| `call the site: no new batch` | It has no backlog, and is more than 3 days behind |
+| `none` | It has no backlog |
+| `check the link` | It made no progress on DATE or the 6 days before |
+| `wait about 5 days` | Otherwise. That's the backlog's bytes left, times 7, divided by the progress in those 7 days, rounded up |
+
 ## Limits
 
+- A batch may be older than its first line, so a site may be more days behind than the worklist says.
+- A wrong but plausible date is believed, as from a clock that starts the log at 2000-01-01.
+- The worklist's wait leaves out batches that aren't yet logged.
 - A log can't tell whether a rebuilt batch holds new data. So a batch that was really repaired shows no
   progress until it passes its old best, and may keep its old verdict until it gets farther or is
   confirmed.
@@ -104,6 +146,11 @@ Proved, for any log:
 - **Skipped lines.** A line that the parser refuses is put on the list of skipped lines. So is one that
   changes a nonempty batch's size without starting it again. If that batch was confirmed, it no longer
   is, and otherwise the line changes nothing.
+- **The next step.** The worklist never says to wait while a batch in the backlog is STUCK, repeating or
+  missing, and never says `none` for a site with a backlog. A site waits on its backlog's lowest batch.
+- **Days behind.** The history's dates are believed exactly as described above. As a log is replayed, no
+  line changes a site's days behind while it waits on the same batch. That a second run on a longer log
+  gives the same days is only tested.
 
 Only tested:
 - Splitting a log into lines, parsing each, and finding the batch that a skipped line names.
@@ -111,11 +158,14 @@ Only tested:
 - The number of batches in the backlog, and which are missing from the log.
 - Where the history's rows begin and end, and their Resent and Disconnects columns.
 - "Slow" against "unfinished", the evidence for each verdict, and which batch the overview names.
-- The options, the exit code, adding up a site's byte counts, and all printing, including that of the
+- The rest of the worklist: the count of days behind, the last progress, which step applies, the progress
+  that a wait is estimated from, the note on the clock, and the order of the rows.
+ code, adding up a site's byte counts, and all printing, including that of the
   skipped lines.
 
 On generated logs, the whole `--all` report is compared with that of a model that follows every byte.
 Those logs have up to four batches of up to 200 bytes, with rebuilt batches, damaged lines, dates that
-jump, `--within` and `--stuck-after`. `--batch`, the shorter report, several sites and large numbers are
-tested by examples. Other generated logs must give the same report with any mix of line ends, and
-generated lines must read the same with a T or a space before their time.
+jump, `--within` and `--stuck-after`. A site's row of the worklist is compared too, for twelve DATEs.
+`--batch`, the shorter report, several sites and large numbers are tested by examples. Other generated
+logs must give the same report with any mix of line ends, and generated lines must read the same with a T
+or a space before their time.

@@ -165,6 +165,14 @@ test "the example in README.md" with scenarios {
 
     """
 
+  expected_worklist = """
+    Site                Days behind  Waiting on  Last progress  Next step
+    examples/riverbend            4           6  2027-01-03     check the link, then batch 6
+    examples/hilltop              3          42  2027-01-04     look at batch 42
+    examples/lakeside             2          18  2027-01-06     wait about 3 days
+
+    """
+
   files = [
     ("examples/hilltop.log", hilltop),
     ("examples/lakeside.log", lakeside),
@@ -172,7 +180,9 @@ test "the example in README.md" with scenarios {
   ]
 
   scenarios.run(main, autostart: false, files: files, () => {
-    expect run_command(files.map(file => file.0).join(" ")).stdout.starts_with(expected)
+    names = files.map(file => file.0).join(" ")
+    expect run_command(names).stdout.starts_with(expected)
+    expect run_command("--worklist 2027-01-07 {names}").stdout == expected_worklist
   })
 }
 
