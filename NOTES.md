@@ -1,7 +1,10 @@
 # Notes
 
 ## Open questions
-None.
+- Should `--since` ever leave out an earlier line that still matters? The ticket leaves out all the lines
+  before the start. But then a site would be current past a batch that got stuck before DATE, bytes that
+  the server already had would be progress again, and a stuck batch would be merely unfinished. That
+  breaks rules 1 to 5 and 8, so in just such logs the rules win, and batches are carried over the start.
 
 ## Rules that must always hold
 1. Resent bytes never count as progress.
@@ -20,6 +23,8 @@ None.
     next step is never `none` for a site with a backlog.
 12. While a site waits on the same batch, no later line makes it fewer days behind, whether a retry, a
     rebuild or a wrong date.
+13. `--since` changes no answer unless it's given. When its start is the log's first line, or there is no
+    start, the report is the usual one but for the added line.
 
 ## Other rules
 - The log's format is the one in README.md, with just sends, acknowledgments and disconnects. A byte
@@ -74,3 +79,13 @@ None.
   used. So `send 4`, cut from `send 42`, holds a site back until it's mended, but after `ack 1 5/5`,
   either `ack 1 0/` or `send 2 0-` leaves "all confirmed (1 line skipped)".
 - A line with a number above 2^56 is skipped.
+- For `--since`, a line is well-formed if it parses. So one that's skipped for changing a size can be the
+  start, though its date then labels a row of the history only if it would without the option.
+- With `--since`, a batch is carried over the start if it's unconfirmed there, or a later line names it.
+  Its bytes sent, resent and discarded and its attempts are counted from the start. What's kept, what's
+  progress, what counts as resent and its verdict go by the whole log.
+- A carried batch's kept bytes that were sent before the start count as bytes "that the log doesn't show".
+  An attempt that has sends on both sides of the start is listed whole.
+- With `--since`, how current a site is and its backlog go by the whole log, unless it had no backlog at
+  the start and the later lines begin with the next batch, or name none. Then the report is that of the
+  later lines alone, so the site is current through `none` until their first batch is confirmed.
