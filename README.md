@@ -160,7 +160,7 @@ Only tested:
 - "Slow" against "unfinished", the evidence for each verdict, and which batch the overview names.
 - The rest of the worklist: the count of days behind, the last progress, which step applies, the progress
   that a wait is estimated from, the note on the clock, and the order of the rows.
- code, adding up a site's byte counts, and all printing, including that of the
+- The options, the exit code, adding up a site's byte counts, and all printing, including that of the
   skipped lines.
 
 On generated logs, the whole `--all` report is compared with that of a model that follows every byte.
