@@ -755,3 +755,250 @@ test "a worklist follows --stuck-after, and notes skipped lines" with scenarios 
     expect run_worklist(logs, "--stuck-after 2") == CommandResult { exit_code: 1, stdout, stderr }
   })
 }
+
+// Saves these logs, and runs the command on them, in order.
+fn run_on(logs: [(Str, Str)], options: Str) -> CommandResult {
+  for (name, lines) in logs { scenarios.write_file(name, lines) }
+  run_command("{options} {logs.map(each => each.0).join(" ")}")
+}
+
+test "--since leaves out the lines before its start" with scenarios {
+  lines = """
+    2026-12-20 send 16 0-899/900
+    disconnect
+    2026-12-21 send 16 0-899/900
+    ack 16 900/900
+    2026-12-31 send 17 0-199/200
+    ack 17 200/200
+    2027-01-03 send 18 0-99/100
+    ack 18 100/100
+    2027-01-05 send 19 0-299/1000
+    ack 19 200/1000
+    disconnect
+    2027-01-07 send 19 200-599/1000
+    ack 19 450/1000
+    disconnect
+
+    """
+
+  stdout = """
+    Site      Current through  Newest  Backlog  Last heard  Status
+    lakeside               18      19  1 batch  2027-01-07  batch 19: weak link, slow
+
+    == lakeside ==
+    Since 2027-01-01, from line 7.
+    The log covers batches 18 to 19, with 2 disconnects.
+    Bytes sent: 800 (100 resent). Kept: 550. Discarded: 250.
+
+    Batch   Size  Kept  Sent  Resent  Discarded  Attempts  Verdict
+       19  1,000   450   700     100        250         2  weak link, slow
+
+    Batch 19 is slow, as on a weak link.
+      2 of its 2 attempts got farther than any before.
+
+    Backlog history
+    When        Current through  Progress  Resent  Disconnects  Bytes left  Backlog
+    2027-01-03               18       100       0            0           0        0
+    2027-01-05               18       200       0            1         800        1  #
+    2027-01-07               18       250     100            1         550        1  #
+
+    """
+
+  with_tool(() => {
+    expect run_on([("lakeside.log", lines)], "--since 2027-01-01")
+      == CommandResult { exit_code: 0, stdout }
+  })
+}
+
+test "every line after the start counts, whatever its date" with scenarios {
+  input = """
+    # Forest clinic
+    send 1 0-9/10
+    ack 1 10/10
+    2027-01-03T23:59:59Z send 2 0-19/20
+    ack 2 20/20
+
+    2027-01-04 00:00:01 send 3 0-29/30
+    ack 3 30/30
+    1970-01-01 send 4 0-39/40
+    ack 4 40/40
+    2027-01-05 send 5 0-49/50
+    ack 5 50/50
+
+    """
+
+  expected = """
+    Site   Current through  Newest  Backlog    Last heard  Status
+    stdin                5       5  0 batches  2027-01-05  all confirmed
+
+    == stdin ==
+    Since 2027-01-04, from line 7.
+    The log covers batches 3 to 5, with 0 disconnects.
+    Bytes sent: 120 (0 resent). Kept: 120. Discarded: 0.
+
+    Batch  Size  Kept  Sent  Resent  Discarded  Attempts  Verdict
+        3    30    30    30       0          0         1  confirmed
+        4    40    40    40       0          0         1  confirmed
+        5    50    50    50       0          0         1  confirmed
+
+    Backlog history
+    When        Current through  Progress  Resent  Disconnects  Bytes left  Backlog
+    2027-01-04                3        30       0            0           0        0
+    1970-01-01                4        40       0            0           0        0
+    2027-01-05                5        50       0            0           0        0
+
+    """
+
+  expect_report("--since 2027-01-04 --all -", input, expected)
+}
+
+test "--since keeps the line numbers of the whole file" with scenarios {
+  lines = """
+    2026-12-28 send 40 0-99/100
+    ack 40 100/100
+    disconnect
+    2027-01-02 send 41 0-99/100
+    ack 41 100/100
+    send 42 0-499/900
+    ack 42 300/900
+    disconnect
+    2027-01-03 send 42 300-499/900
+    disconnect
+    2027-01-04 send 42 300-499/900
+    disconnect
+
+    """
+
+  stdout = """
+    Site     Current through  Newest  Backlog  Last heard  Status
+    hilltop               41      42  1 batch  2027-01-04  batch 42: STUCK
+
+    == hilltop ==
+    Since 2027-01-02, from line 4.
+    Batch 42 has 900 bytes.
+    Line  From   To  Sent  Resent  Kept  Farther  End
+       6     0  500   500       0   300  yes      disconnected
+       9   300  500   200     200   300  no       disconnected
+      11   300  500   200     200   300  no       disconnected
+
+    Batch 42 is stuck at byte 500, with 300 kept.
+      Since line 9, 2 attempts have failed without getting any farther.
+      2 of the last 2 broke off there, and none got past it.
+      No other batch made progress meanwhile, so a link that's down could look the same.
+
+    """
+
+  with_tool(() => {
+    expect run_on([("hilltop.log", lines)], "--since 2027-01-02 --batch 42 --stuck-after 2")
+      == CommandResult { exit_code: 0, stdout }
+  })
+}
+
+test "a log with no start is reported whole" with scenarios {
+  logs = [
+    ("silent.log", "2026-12-08 send 3 0-99/100\nack 3 100/100\n"),
+    ("undated.log", "send 6 0-79/100\nack 6 50/100\ndisconnect\n"),
+    ("new.log", "2027-01-06 send 1 0-9/10\nack 1 10/10\n"),
+  ]
+
+  stdout = """
+    Site     Current through  Newest  Backlog    Last heard  Status
+    silent                 3       3  0 batches  2026-12-08  all confirmed
+    undated             none       6  1 batch    unknown     batch 6: unfinished
+    new                    1       1  0 batches  2027-01-06  all confirmed
+
+    == silent ==
+    No line is dated 2027-01-01 or later, so this is the whole log.
+    The log covers batch 3, with 0 disconnects.
+    Bytes sent: 100 (0 resent). Kept: 100. Discarded: 0.
+
+    Backlog history
+    When        Current through  Progress  Resent  Disconnects  Bytes left  Backlog
+    2026-12-08                3       100       0            0           0        0
+
+    == undated ==
+    No line is dated 2027-01-01 or later, so this is the whole log.
+    The log covers batch 6, with 1 disconnect.
+    Bytes sent: 80 (0 resent). Kept: 50. Discarded: 30.
+
+    Batch  Size  Kept  Sent  Resent  Discarded  Attempts  Verdict
+        6   100    50    80       0         30         1  unfinished
+
+    Batch 6 is unfinished, and it's too early to say why.
+
+    Backlog history
+    When       Current through  Progress  Resent  Disconnects  Bytes left  Backlog
+    lines 1-3             none        50       0            1          50        1  #
+
+    == new ==
+    Since 2027-01-01, from line 1.
+    The log covers batch 1, with 0 disconnects.
+    Bytes sent: 10 (0 resent). Kept: 10. Discarded: 0.
+
+    Backlog history
+    When        Current through  Progress  Resent  Disconnects  Bytes left  Backlog
+    2027-01-06                1        10       0            0           0        0
+
+    """
+
+  with_tool(() => {
+    expect run_on(logs, "--since 2027-01-01") == CommandResult { exit_code: 0, stdout }
+  })
+}
+
+test "a skipped line isn't the start, and is still named and counted" with scenarios {
+  lines = """
+    2026-12-30 send 7 0-99/100
+    2027-01-01 modem restarted
+    2026-12-30 ack 7 100/100
+    2027-01-02 send 8 0-49/50
+    ack 8 50/50
+
+    """
+
+  stdout = """
+    Site    Current through  Newest  Backlog    Last heard  Status
+    market                8       8  0 batches  2027-01-02  all confirmed (1 line skipped)
+
+    == market ==
+    Since 2027-01-01, from line 4.
+    The log covers batch 8, with 0 disconnects.
+    Bytes sent: 50 (0 resent). Kept: 50. Discarded: 0.
+
+    Backlog history
+    When        Current through  Progress  Resent  Disconnects  Bytes left  Backlog
+    2027-01-02                8        50       0            0           0        0
+
+    """
+
+  stderr = "syncs: market.log:2: skipped: expected send, ack or disconnect\n"
+  with_tool(() => {
+    expect run_on([("market.log", lines)], "--since 2027-01-01")
+      == CommandResult { exit_code: 1, stdout, stderr }
+  })
+}
+
+test "--since needs a date, and can't go with --worklist" with scenarios {
+  arguments = each(
+    "--since 2027-02-30 -",
+    "--since 2027-01-07T08:00:00Z -",
+    "--since fine.log",
+    "- --since",
+    "--since 2027-01-01 --worklist 2027-01-07 -",
+    "--all --worklist 2027-01-07 --since 2027-01-01 -",
+  )
+
+  with_tool(() => {
+    result = run_command(arguments, input: "ack 1 5/5\n")
+    expect result.exit_code == 2 and result.stdout == ""
+    expect result.stderr.lines()[0].contains("--since")
+  })
+}
+
+test "the start's line number has no commas" with scenarios {
+  input = "\n".repeat(1200) + "2027-01-01 disconnect\n"
+  with_tool(() => {
+    expect run_command("--since 2027-01-01 -", input: input).stdout
+      .contains("== stdin ==\nSince 2027-01-01, from line 1201.\n")
+  })
+}

@@ -1,4 +1,7 @@
 // Turns the lines of one site's log into all that's known about that site.
+part since
+
+import time
 import ./history { History }
 import ./log { BatchNumber, Entry, Event }
 import ./site { Site }
@@ -10,6 +13,7 @@ pub type Replay {
   pub readonly site: Site,
   pub readonly history: History = History.new(),
   pub readonly skipped: List<SkippedLine>,
+  pub readonly start: Size? = none,  // The line that `--since` chose, if there is one.
 }
   claim @history.ends_with(@site)
 

@@ -57,6 +57,9 @@ pub fn Site.first_batch(self) -> BatchNumber { @confirmed.first_batch }
 
 pub fn Site.is_confirmed(self, batch: Int) -> Bool { @confirmed.batches.has(batch) }
 
+// The lowest batch that isn't confirmed, which may be one past the newest.
+pub fn Site.first_gap(self) -> Int { @confirmed.first_gap() }
+
 // The last batch with no unconfirmed batch before it, or none if even the first is unconfirmed.
 pub fn Site.current_through(self) -> Int? {
   spec last = result else (@first_batch() - 1)
