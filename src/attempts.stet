@@ -1,23 +1,25 @@
 // The report on a single batch, which has a row for each attempt.
 import unicode
 import ./details
-import ./effort { Effort }
+import ./effort { Attempt }
 import ./log { BatchNumber }
-import ./site { Site }
+import ./replay { Replay }
 import ./verdict { Rules }
 import ./wording { bytes, number }
 
-pub fn render(state: Site, batch: BatchNumber, rules: Rules) -> Text {
-  effort = state.efforts.get(batch) else return "No usable line mentions batch {batch}.\n"
-  text = "Batch {batch} has {bytes(effort.size)}.\n" + attempt_table(effort)
-  text + "\n" + details.explain(state, batch, rules).join("\n  ") + "\n"
+pub fn render(replayed: Replay, batch: BatchNumber, rules: Rules) -> Text {
+  effort =
+    replayed.covered().efforts.get(batch) else return "No usable line mentions batch {batch}.\n"
+  text =
+    "Batch {batch} has {bytes(effort.size)}.\n" + attempt_table(replayed.covered_attempts(batch))
+  text + "\n" + details.explain(replayed, batch, rules).join("\n  ") + "\n"
 }
 
-fn attempt_table(effort: Effort) -> Text {
-  if effort.attempts.is_empty() { return "The log shows no attempt to send it.\n" }
+fn attempt_table(attempts: [Attempt]) -> Text {
+  if attempts.is_empty() { return "The log shows no attempt to send it.\n" }
 
   var rows: List<List<Text>> = [["Line", "From", "To", "Sent", "Resent", "Kept", "Farther", "End"]]
-  for attempt in effort.attempts {
+  for attempt in attempts {
     rows.push([
       "{attempt.line}",
       number(attempt.sent_from),

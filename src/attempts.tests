@@ -1,11 +1,11 @@
 import ./helpers { replay_of }
 
 test "each attempt has a row, whatever size the batch had" {
-  state = replay_of(
+  replayed = replay_of(
     "send 1 0-49/90; ack 1 40/90; disconnect; send 1 40-49/90; " + "send 1 0-19/20; ack 1 20/20"
-  ).site
+  )
 
-  expect render(state, 1, Rules {}) == """
+  expect render(replayed, 1, Rules {}) == """
     Batch 1 has 20 bytes.
     Line  From  To  Sent  Resent  Kept  Farther  End
        1     0  50    50       0    40  yes      disconnected
@@ -19,7 +19,7 @@ test "each attempt has a row, whatever size the batch had" {
 }
 
 test "a batch may have no attempts, or not be there" {
-  state = replay_of("ack 1 0/9").site
-  expect render(state, 1, Rules {}).contains("The log shows no attempt to send it.")
-  expect render(state, 2, Rules {}) == "No usable line mentions batch 2.\n"
+  replayed = replay_of("ack 1 0/9")
+  expect render(replayed, 1, Rules {}).contains("The log shows no attempt to send it.")
+  expect render(replayed, 2, Rules {}) == "No usable line mentions batch 2.\n"
 }

@@ -1,62 +1,67 @@
 // A site's part of the report: where its bytes went, and what's wrong with each unconfirmed batch.
 import unicode
 import ./effort { Effort }
+import ./replay { Replay }
 import ./site { Site }
 import ./verdict { Rules }
 import ./wording { bytes, number }
 
-pub fn render(state: Site, rules: Rules, lists_all: Bool) -> Text {
+pub fn render(replayed: Replay, rules: Rules, lists_all: Bool) -> Text {
+  state = replayed.site
+  covered = replayed.covered()
   newest = state.newest_batch else return "No usable line mentions a batch.\n"
-  var text = "The log covers {wording.batch_run(state.first_batch(), newest)}"
-  text += ", with {state.disconnects.with_noun("disconnect", "disconnects")}.\n"
+  var text = "The log covers {wording.batch_run(replayed.first_covered(), newest)}"
+  text += ", with {covered.disconnects.with_noun("disconnect", "disconnects")}.\n"
   for (first, last) in state.missing_batches() {
     text += "No usable line mentions {wording.batch_run(first, last)}.\n"
   }
 
-  text += describe_totals(state)
-  listed = state.efforts.keys().filter(batch => lists_all or not state.is_confirmed(batch)).sorted()
+  text += describe_totals(replayed)
+  listed =
+    covered.efforts.keys().filter(batch => lists_all or not state.is_confirmed(batch)).sorted()
   if listed.is_empty() { return text }
 
-  text += "\n" + batch_table(state, listed, rules)
+  text += "\n" + batch_table(replayed, listed, rules)
   for batch in listed {
     if state.is_confirmed(batch) { continue }
-    text += "\n" + explain(state, batch, rules).join("\n  ") + "\n"
+    text += "\n" + explain(replayed, batch, rules).join("\n  ") + "\n"
   }
 
   text
 }
 
-fn describe_totals(state: Site) -> Text {
-  efforts = state.efforts.values()
+fn describe_totals(replayed: Replay) -> Text {
+  efforts = replayed.covered().efforts.values()
   sent = efforts.sum(effort => effort.sent())
+  resent = replayed.covered().efforts.keys().sum(batch => replayed.covered_resent(batch))
   kept = efforts.sum(effort => i128(effort.kept))
   discarded = efforts.sum(effort => effort.discarded())
   awaiting = efforts.sum(effort => i128(effort.awaiting()))
   unlogged = efforts.sum(effort => effort.unlogged)
 
-  var text = "Bytes sent: {number(sent)} ({number(state.resent)} resent)"
+  var text = "Bytes sent: {number(sent)} ({number(resent)} resent)"
   if unlogged > 0 { text += ", and {number(unlogged)} that the log doesn't show" }
   text += ". Kept: {number(kept)}. Discarded: {number(discarded)}."
   if awaiting > 0 { text += " Awaiting an answer: {number(awaiting)}." }
   text + "\n"
 }
 
-fn batch_table(state: Site, batches: [Size], rules: Rules) -> Text {
+fn batch_table(replayed: Replay, batches: [Size], rules: Rules) -> Text {
   var rows: List<List<Text>> = [
     ["Batch", "Size", "Kept", "Sent", "Resent", "Discarded", "Attempts", "Verdict"],
   ]
 
   for batch in batches {
-    effort = state.efforts[batch]
+    effort = replayed.covered().efforts[batch]
     rows.push([
       "{batch}",
       number(effort.size),
       number(effort.kept),
       number(effort.sent()),
-      number(effort.resent()),
+      number(replayed.covered_resent(batch)),
       number(effort.discarded()),
-      number(effort.attempts.size),
-      verdict.judge(effort, rules).label,
+      number(replayed.covered_attempts(batch).size),
+      verdict.judge(replayed.site.efforts[batch], rules).label,
     ])
   }
 
@@ -64,14 +69,21 @@ fn batch_table(state: Site, batches: [Size], rules: Rules) -> Text {
 }
 
 // Gives the evidence for a batch's verdict, a sentence to a line.
-pub fn explain(state: Site, batch: Size, rules: Rules) -> List<Text> {
-  effort = state.efforts[batch]
+pub fn explain(replayed: Replay, batch: Size, rules: Rules) -> List<Text> {
+  effort = replayed.site.efforts[batch]
   var lines = match verdict.judge(effort, rules) {
     :confirmed => ["Batch {batch} is confirmed."]
     :unfinished => ["Batch {batch} is unfinished, and it's too early to say why."]
     :slow => explain_slow(batch, effort)
     :repeating => explain_repeating(batch, effort, rules)
-    :stuck => explain_stuck(state, batch, effort, rules)
+    :stuck => explain_stuck(replayed.site, batch, effort, rules)
+  }
+
+  left_out = effort.attempts.size - replayed.covered_attempts(batch).size
+  if left_out > 0 and not effort.is_confirmed() and replayed.start is some(start) {
+    lines.push(
+      "This verdict also counts {left_out.with_noun("attempt", "attempts")} before line {start}."
+    )
   }
 
   if effort.forgotten > 0 {

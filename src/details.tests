@@ -1,13 +1,13 @@
 import ./helpers { replay_of }
 
-fn explanation(lines: Str) -> List<Text> { explain(replay_of(lines).site, 1, Rules {}) }
+fn explanation(lines: Str) -> List<Text> { explain(replay_of(lines), 1, Rules {}) }
 
 test "the totals add up, and only unconfirmed batches are listed" {
-  state = replay_of(
+  replayed = replay_of(
     "ack 1 900/900; send 3 0-1999/5000; ack 3 1500/5000; disconnect; " + "send 3 1500-2499/5000"
-  ).site
+  )
 
-  expect render(state, Rules {}, false) == """
+  expect render(replayed, Rules {}, false) == """
     The log covers batches 1 to 3, with 1 disconnect.
     No usable line mentions batch 2.
     Bytes sent: 3,000 (500 resent), and 900 that the log doesn't show. Kept: 2,400. Discarded: 500. Awaiting an answer: 1,000.
@@ -20,13 +20,13 @@ test "the totals add up, and only unconfirmed batches are listed" {
 
     """
 
-  expect render(state, Rules {}, true)
+  expect render(replayed, Rules {}, true)
     .contains("    1    900    900      0       0          0         0  confirmed\n")
 }
 
 test "all of a batch's old version is discarded" {
-  state = replay_of("send 1 0-9/20; ack 1 6/20; send 1 0-7/8; ack 1 8/8").site
-  expect describe_totals(state) == "Bytes sent: 18 (8 resent). Kept: 8. Discarded: 10.\n"
+  replayed = replay_of("send 1 0-9/20; ack 1 6/20; send 1 0-7/8; ack 1 8/8")
+  expect describe_totals(replayed) == "Bytes sent: 18 (8 resent). Kept: 8. Discarded: 10.\n"
 }
 
 test "a stuck batch says where, and whether the link carried anything else" {

@@ -101,6 +101,19 @@ pub fn History.record(edit self, entry: Entry, line: Size, state: Site) {
   @is_disconnected = entry.event is :disconnect
 }
 
+// The rows from line `start` on, with totals that leave out those of the site as it stood there.
+pub fn History.since(self, start: Size, earlier: Site) -> History {
+  rows = @periods.filter(period => period.last_line >= start).map(period => Period {
+    ..period,
+    first_line: max(period.first_line, start),
+    progress: period.progress - earlier.progress,
+    resent: period.resent - earlier.resent,
+    disconnects: period.disconnects - earlier.disconnects,
+  })
+
+  History { periods: rows, is_disconnected: @is_disconnected }
+}
+
 pub fn History.last_date(self) -> time.Date? { @periods.last()?.date }
 
 pub fn History.render(self, lists_all: Bool) -> Text {

@@ -77,9 +77,9 @@ fn render(replays: [Replay], options: Options) -> Text {
     report += "\n== {printf.replace_control_chars(each.name)} ==\n"
     if options.since is some(date) { report += describe_start(date, each.start) }
     report += if options.batch is some(batch) {
-      attempts.render(each.site, batch, rules)
+      attempts.render(each, batch, rules)
     } else {
-      details.render(each.site, rules, options.all) + each.history.render(options.all)
+      details.render(each, rules, options.all) + each.covered_history().render(options.all)
     }
   }
 

@@ -1002,3 +1002,111 @@ test "the start's line number has no commas" with scenarios {
       .contains("== stdin ==\nSince 2027-01-01, from line 1201.\n")
   })
 }
+
+// The lines of the report since 2027-01-01, with no alignment, for a log whose lines end in
+// semicolons.
+fn report_since(lines: Str, options: Str = "--all") -> List<Text> {
+  result = run_command("--since 2027-01-01 {options} -", input: lines.replace(";", "\n"))
+  result.stdout.lines().map(line => line.words().list().join(" "))
+}
+
+test "--since doesn't carry a site past a batch that got stuck before the start" with scenarios {
+  input = "2026-12-20 send 41 0-9/10\nack 41 10/10\n"
+    + "send 42 0-499/900\nack 42 300/900\ndisconnect\n".repeat(4)
+    + "send 43 0-9/10\nack 43 10/10\n2027-01-02 send 44 0-99/100\nack 44 100/100\n"
+
+  expected = """
+    Site   Current through  Newest  Backlog  Last heard  Status
+    stdin               41      44  1 batch  2027-01-02  batch 42: STUCK
+
+    == stdin ==
+    Since 2027-01-01, from line 17.
+    The log covers batches 42 to 44, with 0 disconnects.
+    Bytes sent: 100 (0 resent), and 300 that the log doesn't show. Kept: 400. Discarded: 0.
+
+    Batch  Size  Kept  Sent  Resent  Discarded  Attempts  Verdict
+       42   900   300     0       0          0         0  STUCK
+       44   100   100   100       0          0         1  confirmed
+
+    Batch 42 is stuck at byte 500, with 300 kept.
+      Since line 6, 3 attempts have failed without getting any farther.
+      3 of the last 3 broke off there, and none got past it.
+      No other batch made progress meanwhile, so a link that's down could look the same.
+      This verdict also counts 4 attempts before line 17.
+
+    Backlog history
+    When        Current through  Progress  Resent  Disconnects  Bytes left  Backlog
+    2027-01-02               41       100       0            0         600        1  #
+
+    """
+
+  expect_report("--since 2027-01-01 --all -", input, expected)
+}
+
+test "--since doesn't carry a site past a missing or damaged batch" with scenarios {
+  (earlier, row) = each(
+    ("ack 1 5/5", "stdin 1 3 1 batch 2027-01-01 batch 2: not in the log"),
+    ("ack 0 5/5; ack 2 5/5", "stdin 0 3 1 batch 2027-01-01 batch 1: not in the log"),
+    ("send 2 0-", "stdin none 3 1 batch 2027-01-01 batch 2: not in the log (1 line skipped)"),
+  )
+
+  with_tool(() => {
+    expect report_since("{earlier}; 2027-01-01 ack 3 5/5")[1] == row
+  })
+}
+
+test "a batch that was confirmed before the start isn't missing" with scenarios {
+  with_tool(() => {
+    expect report_since("ack 1 0/5; ack 2 5/5; 2027-01-01 ack 1 5/5; ack 3 5/5")[1]
+      == "stdin 3 3 0 batches 2027-01-01 all confirmed"
+  })
+}
+
+test "bytes that were kept before the start aren't progress when they're resent" with scenarios {
+  with_tool(() => {
+    report = report_since("send 1 0-9/10; ack 1 10/10; 2027-01-01 send 1 0-9/10; ack 1 10/10")
+    expect report.has("1 10 10 10 10 10 1 confirmed")
+    expect report.last() == "2027-01-01 1 0 10 0 0 0"
+  })
+}
+
+test "a batch that's resumed after the start counts only its later bytes" with scenarios {
+  lines = "send 1 0-299/1000; disconnect; "
+    + "2027-01-01 ack 1 200/1000; send 1 200-599/1000; ack 1 450/1000; disconnect"
+
+  with_tool(() => {
+    report = report_since(lines)
+    expect report.has(
+      "Bytes sent: 400 (100 resent), and 200 that the log doesn't show. Kept: 450. Discarded: 150."
+    )
+    expect report.has("1 1,000 450 400 100 150 1 weak link, slow")
+  })
+}
+
+test "failures on both sides of the start make a batch stuck" with scenarios {
+  failure = "send 1 0-4/9; disconnect;"
+  with_tool(() => {
+    report = report_since("{failure.repeat(3)} 2027-01-01 {failure}", "--batch 1")
+    expect report[1].ends_with("batch 1: STUCK")
+    expect report[7..9] == ["7 0 5 5 5 0 no disconnected", ""]
+    expect report.last() == "This verdict also counts 3 attempts before line 7."
+  })
+}
+
+test "an attempt that goes on past the start is listed whole" with scenarios {
+  with_tool(() => {
+    report = report_since("send 1 0-4/9; 2027-01-01 send 1 5-7/9", "--batch 1")
+    expect report[7] == "1 0 8 8 0 0 yes still open"
+  })
+}
+
+test "a size from before the start still decides which lines are skipped" with scenarios {
+  input = "ack 1 3/9\n2027-01-01 ack 1 5/5\ndisconnect\n"
+  with_tool(() => {
+    result = run_command("--since 2027-01-01 -", input: input)
+    expect result.exit_code == 1 and result.stderr == run_command("-", input: input).stderr
+    expect result.stdout.contains("batch 1: unfinished (1 line skipped)")
+    expect result.stdout.contains("Since 2027-01-01, from line 2.")
+    expect result.stdout.lines().last()?.words().list().join(" ") == "lines 2-3 none 0 0 1 6 1 #"
+  })
+}

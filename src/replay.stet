@@ -2,8 +2,9 @@
 part since
 
 import time
+import ./effort { Attempt, Effort, Total }
 import ./history { History }
-import ./log { BatchNumber, Entry, Event }
+import ./log { Ack, BatchNumber, Entry, Event }
 import ./site { Site }
 
 pub data SkippedLine { line: Size, reason: Text }
@@ -14,6 +15,7 @@ pub type Replay {
   pub readonly history: History = History.new(),
   pub readonly skipped: List<SkippedLine>,
   pub readonly start: Size? = none,  // The line that `--since` chose, if there is one.
+  cut: Cut? = none,
 }
   claim @history.ends_with(@site)
 

@@ -1,6 +1,14 @@
 // Replays a log for `--since`, whose report leaves out the lines before its start.
 part of replay
 
+// Where the earlier lines still matter, a replay is of the whole log. It says how the site stands,
+// and this says how much of it came from the start on.
+type Cut {
+  earlier: Site,  // The site as it stood at the start.
+  later: Site,    // The later lines, replayed on top of just what the server had kept.
+  history: History,
+}
+
 pub fn Reader.replay_since(self, name: Str, since: time.Date) -> Replay {
   whole = @replay(name)
   at = @find_start(since) else return whole
@@ -9,12 +17,14 @@ pub fn Reader.replay_since(self, name: Str, since: time.Date) -> Replay {
 
   earlier = Reader { entries: @entries[..at], salvaged: [whole.site.first_batch()] }.replay(name)
   salvaged = @salvaged.filter(batch => not earlier.site.is_confirmed(batch))
-  later = Reader { entries: @entries[at..], salvaged }.replay(name)
+  entries = carried_over(earlier.site, @entries[at..], start) + @entries[at..]
+  later = Reader { entries, salvaged }.replay(name)
   if is_clean_cut(earlier.site, later.site) {
     return Replay { ..later, skipped: whole.skipped, start }
   }
 
-  Replay { ..whole, start }
+  rows = whole.history.since(start, earlier.site)
+  Replay { ..whole, start, cut: Cut { earlier: earlier.site, later: later.site, history: rows } }
 }
 
 // The position of the first entry that's dated `since` or later.
@@ -22,9 +32,53 @@ fn Reader.find_start(self, since: time.Date) -> Int? {
   @entries.find_where(((_, entry)) => entry.date is some(date) and date >= since)
 }
 
+// An acknowledgment of what's kept, for each earlier batch that's unconfirmed or is named again.
+fn carried_over(earlier: Site, later: [(Size, Entry)], start: Size) -> List<(Size, Entry)> {
+  named = Set.of(later.filter_map(((_, entry)) => entry.event.batch()))
+  earlier.efforts.filter_map((batch, effort) => {
+    if effort.is_confirmed() and not named.has(batch) { return none }
+    (start, Entry { date: none, event: :ack(Ack { batch, size: effort.size, kept: effort.kept }) })
+  })
+}
+
 // Whether the later lines tell the truth by themselves: the earlier ones leave no backlog, and the
 // later ones neither go back to their batches nor skip the next.
 fn is_clean_cut(earlier: Site, later: Site) -> Bool {
   earlier.waiting_on() is none
     and (later.newest_batch is none or later.first_batch() == earlier.first_gap())
+}
+
+// Has the batches that the report covers, its disconnects, and its byte counts apart from the
+// resent.
+pub fn Replay.covered(self) -> read Site {
+  if @cut is some(cut) { cut.later } else { @site }
+}
+
+pub fn Replay.covered_history(self) -> read History {
+  if @cut is some(cut) { cut.history } else { @history }
+}
+
+pub fn Replay.first_covered(self) -> Int {
+  cut = @cut else return @site.first_batch()
+  if cut.later.newest_batch is none { return cut.earlier.first_gap() }
+  min(cut.earlier.first_gap(), cut.later.first_batch())
+}
+
+// A byte is resent even if it was first sent before the start.
+pub fn Replay.covered_resent(self, batch: BatchNumber) -> Total {
+  @site.efforts[batch].resent() - (@earlier_effort(batch)?.resent() else 0)
+}
+
+// The attempts at a batch that sent anything from the start on.
+pub fn Replay.covered_attempts(self, batch: BatchNumber) -> [Attempt] {
+  attempts = @site.efforts[batch].attempts
+  earlier = @earlier_effort(batch) else return attempts
+  count = earlier.attempts.size
+  has_gone_on = earlier.attempts.last() is some(last) and attempts[count - 1].sent > last.sent
+  attempts[count - Int(has_gone_on)..]
+}
+
+fn Replay.earlier_effort(self, batch: BatchNumber) -> read Effort? {
+  cut = try @cut
+  cut.earlier.efforts.get(batch)
 }
