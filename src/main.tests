@@ -1,7 +1,8 @@
 // These tests run the real main on a simulated machine.
 import server/scenarios { CommandResult, run_command, start_command }
-import ./model { Bulk, Model, Step, Within }
+import ./model { Bulk, Day, Model, Step, Within }
 import ./model_report
+import ./model_since
 
 const stuck_log = "ack 1 10/10\n" + "send 2 0-49/90\ndisconnect\n".repeat(4) + "ack 3 10/10\n"
 
@@ -1108,5 +1109,74 @@ test "a size from before the start still decides which lines are skipped" with s
     expect result.stdout.contains("batch 1: unfinished (1 line skipped)")
     expect result.stdout.contains("Since 2027-01-01, from line 2.")
     expect result.stdout.lines().last()?.words().list().join(" ") == "lines 2-3 none 0 0 1 6 1 #"
+  })
+}
+
+fn names_batch_0(step: Step) -> Bool {
+  step is :send(0, _, _) | :retry(0, _, _, _) | :scatter(0, _, _, _) | :ack(0, _) | :confirm(0)
+}
+
+// Few logs can be cut cleanly by chance, so an orderly one has batch 0 to itself before DATE.
+test "the report since a date agrees with the model" (
+  before: List<Step>,
+  day: Day,
+  after: List<Step>,
+  is_orderly: Bool,
+  bulk: Bulk,
+  is_strict: Bool,
+  within: Within?,
+) with scenarios {
+  steps = if is_orderly {
+    before.filter(step => names_batch_0(step))
+      + [:confirm(0), :date(day)]
+      + after.filter(step => not names_batch_0(step))
+  } else {
+    before + [:date(day)] + after
+  }
+
+  var whole = Model.new(bulk)
+  for step in steps { whole.step(step) }
+  rules = Rules { stuck_after: if is_strict { 2 } else { 3 }, within }
+  found = model_since.excerpt(bulk, steps, day.label)
+
+  var arguments = "--all --stuck-after {rules.stuck_after}"
+  if within is some(bytes) { arguments += " --within {bytes}" }
+  with_tool(() => {
+    usual = run_command("{arguments} -", input: whole.lines.join("\n"))
+    result = run_command("--since {day.label} {arguments} -", input: whole.lines.join("\n"))
+    printed = result.stdout.lines().map(line => line.words().list().join(" "))
+    expect printed.filter(line => line != "")
+      == model_report.render_since(whole, found, day.label, rules)
+    expect result.stderr == usual.stderr and result.exit_code == usual.exit_code
+  })
+}
+
+test "with no start, or one on the first line, --since only adds a line" (
+  steps: List<Step>,
+  bulk: Bulk,
+  has_start: Bool,
+) with scenarios {
+  var written = Model.new(bulk)
+  if has_start {
+    written.step(:date(:monday))
+    written.step(:disconnect)
+  }
+
+  for step in steps {
+    if has_start or step is not :date(:far_off) { written.step(step) }
+  }
+
+  (since, added) = if has_start {
+    ("2027-01-04", "Since 2027-01-04, from line 1.")
+  } else {
+    ("2027-01-12", "No line is dated 2027-01-12 or later, so this is the whole log.")
+  }
+
+  options = each("-", "--all -", "--batch 1 -")
+  with_tool(() => {
+    usual = run_command(options, input: written.lines.join("\n"))
+    stdout = usual.stdout.replace("== stdin ==\n", "== stdin ==\n{added}\n")
+    expect run_command("--since {since} {options}", input: written.lines.join("\n"))
+      == CommandResult { ..usual, stdout }
   })
 }

@@ -1,16 +1,37 @@
 // The report that the model expects from `syncs --all -`, with no blank lines and no alignment.
 import ./model { Model, ModelBatch, UsedLine }
+import ./model_since { Excerpt }
 import ./verdict { Rules, Verdict }
 
 pub fn render(site: Model, rules: Rules) -> List<Text> {
+  render_part(site, model_since.everything(site), rules)
+}
+
+pub fn render_since(site: Model, found: Excerpt?, since: Str, rules: Rules) -> List<Text> {
+  var lines = match found {
+    none => render(site, rules)
+    some(part) if part.is_clean(site) =>
+      render(Model { ..part.alone, skipped: site.skipped }, rules)
+    some(part) => render_part(site, part, rules)
+  }
+
+  lines.insert(3, match found {
+    none => "No line is dated {since} or later, so this is the whole log."
+    some(part) => "Since {since}, from line {part.start}."
+  })
+
+  lines
+}
+
+fn render_part(site: Model, part: Excerpt, rules: Rules) -> List<Text> {
   var lines: List<Text> = [
     "Site Current through Newest Backlog Last heard Status",
     overview_row(site, rules),
     "== stdin ==",
   ]
 
-  lines += details(site, rules)
-  lines + history(site)
+  lines += details(site, part, rules)
+  lines + history(site, part.start)
 }
 
 fn or_none(batch: Int?) -> Text { batch.map(number => "{number}") else "none" }
@@ -61,39 +82,41 @@ fn name_run(first: Int, last: Int) -> Text {
 
 fn cells(numbers: [Int]) -> Text { numbers.map(number => number.with_commas()).join(" ") }
 
-fn details(site: Model, rules: Rules) -> List<Text> {
+fn details(site: Model, part: Excerpt, rules: Rules) -> List<Text> {
   newest = site.standing().newest else return ["No usable line mentions a batch."]
-  disconnects = site.used.count(each => each.is_disconnect()).with_noun("disconnect", "disconnects")
+  disconnects =
+    part.later.used.count(each => each.is_disconnect()).with_noun("disconnect", "disconnects")
   var lines: List<Text> = [
-    "The log covers {name_run(site.first_batch(), newest)}, with {disconnects}.",
+    "The log covers {name_run(part.first_batch(site), newest)}, with {disconnects}.",
   ]
   for (first, last) in gaps(site) {
     lines.push("No usable line mentions {name_run(first, last)}.")
   }
 
-  lines.push(totals(site.batches.values()))
+  numbers = part.later.batches.keys().sorted()
+  lines.push(totals(part.later.batches.values(), numbers.sum(number => part.resent(site, number))))
+  if numbers.is_empty() { return lines }
+
   lines.push("Batch Size Kept Sent Resent Discarded Attempts Verdict")
-  numbers = site.batches.keys().sorted()
   for number in numbers {
-    batch = site.batches[number]
+    (batch, counted) = (site.batches[number], part.later.batches[number])
     counts = cells([
       batch.size,
       batch.held.size,
-      batch.sent,
-      batch.resent,
-      batch.wasted(),
-      batch.attempts.size,
+      counted.sent,
+      part.resent(site, number),
+      counted.wasted(),
+      part.attempts(site, number).size,
     ])
     lines.push("{number} {counts} {batch.verdict(rules).label}")
   }
 
-  lines + numbers.flat_map(number => explanation(site, number, rules))
+  lines + numbers.flat_map(number => explanation(site, part, number, rules))
 }
 
-fn totals(batches: [ModelBatch]) -> Text {
+fn totals(batches: [ModelBatch], resent: Int) -> Text {
   sent = batches.sum(batch => batch.sent)
-  resent = batches.sum(batch => batch.resent)
-  unlogged = batches.sum(batch => batch.seen.size) - (sent - resent)
+  unlogged = batches.sum(batch => batch.seen.size - (batch.sent - batch.resent))
   awaiting = batches.sum(batch => batch.awaiting())
 
   var text = "Bytes sent: {sent.with_commas()} ({resent.with_commas()} resent)"
@@ -107,13 +130,18 @@ fn totals(batches: [ModelBatch]) -> Text {
   text
 }
 
-fn explanation(site: Model, number: Int, rules: Rules) -> List<Text> {
+fn explanation(site: Model, part: Excerpt, number: Int, rules: Rules) -> List<Text> {
   batch = site.batches[number]
   var lines: List<Text> = match batch.verdict(rules) {
     :confirmed => return []
     :unfinished => ["Batch {number} is unfinished, and it's too early to say why."]
     :slow => explain_slow(number, batch)
     :repeating | :stuck => explain_stalls(site, number, rules)
+  }
+
+  left_out = batch.attempts.size - part.attempts(site, number).size
+  if left_out > 0 {
+    lines.push("This verdict also counts {left_out.with_noun("attempt")} before line {part.start}.")
   }
 
   if batch.dropped > 0 {
@@ -198,9 +226,14 @@ fn spread(sorted: [Int]) -> Text {
 }
 
 // The first and last of the used lines in each row of the history, by position.
-fn periods(used: [UsedLine]) -> List<(Int, Int)> {
+fn periods(used: [UsedLine], first_line: Int) -> List<(Int, Int)> {
   var found = List<(Int, Int)>(), start = 0
   for at, each in used {
+    if each.line < first_line {
+      start = at + 1
+      continue
+    }
+
     ends_connection = each.date is none and each.is_disconnect()
     if at + 1 == used.size or used[at + 1].date != each.date or ends_connection {
       found.push((start, at))
@@ -211,14 +244,14 @@ fn periods(used: [UsedLine]) -> List<(Int, Int)> {
   found
 }
 
-fn history(site: Model) -> List<Text> {
-  if site.used.is_empty() { return [] }
+fn history(site: Model, start: Int) -> List<Text> {
+  if site.used.all(each => each.line < start) { return [] }
 
   var lines: List<Text> = [
     "Backlog history",
     "When Current through Progress Resent Disconnects Bytes left Backlog",
   ]
-  for (from, to) in periods(site.used) {
+  for (from, to) in periods(site.used, start) {
     (first, last) = (site.used[from], site.used[to])
     before = site.used.get(from - 1)?.after
     span = if from == to { "line {last.line}" } else { "lines {first.line}-{last.line}" }
