@@ -80,3 +80,28 @@ awk 'BEGIN {
   print "2027-01-07 ack 0 1/1"
   for (b = 1; b <= 1000; b++) printf "ack %d 0/72057594037927936\n", b
 }' | expect_worklist_row 'stdin 0 1 none wait about 504403158265495552000 days'
+
+# Reads a log from standard input, and checks its row of the overview since 2027-01-01.
+expect_row_since() {
+  timeout 20 "$PROGRAM" --since 2027-01-01 --all - > out
+  check_row "$1"
+}
+
+# A million lines, with the start halfway.
+awk 'BEGIN {
+  for (b = 1; b <= 500000; b++)
+    printf "%s send %d 0-9/10\nack %d 10/10\n", b <= 250000 ? "2026-12-31" : "2027-01-01", b, b
+}' | expect_row_since 'stdin 500000 500000 0 batches 2027-01-01 all confirmed'
+grep -qF 'Since 2027-01-01, from line 500001.' out
+grep -qF 'Bytes sent: 2,500,000 (0 resent). Kept: 2,500,000.' out
+
+# Every batch is carried over the start.
+awk 'BEGIN {
+  for (b = 1; b <= 200000; b++) printf "send %d 0-599/1000\nack %d 400/1000\ndisconnect\n", b, b
+  for (b = 1; b <= 200000; b++) printf "2027-01-01 send %d 400-999/1000\nack %d 1000/1000\n", b, b
+}' | expect_row_since 'stdin 200000 200000 0 batches 2027-01-01 all confirmed'
+grep -qF 'Bytes sent: 120,000,000 (40,000,000 resent)' out
+
+# The largest batch number is confirmed before the start, so there's no next one.
+printf 'ack 72057594037927936 1/1\n2027-01-01 ack 72057594037927936 1/1\n' |
+  expect_row_since 'stdin 72057594037927936 72057594037927936 0 batches 2027-01-01 all confirmed'
