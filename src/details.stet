@@ -33,13 +33,12 @@ pub fn render(replayed: Replay, rules: Rules, lists_all: Bool) -> Text {
 fn describe_totals(replayed: Replay) -> Text {
   efforts = replayed.covered().efforts.values()
   sent = efforts.sum(effort => effort.sent())
-  resent = replayed.covered().efforts.keys().sum(batch => replayed.covered_resent(batch))
   kept = efforts.sum(effort => i128(effort.kept))
   discarded = efforts.sum(effort => effort.discarded())
   awaiting = efforts.sum(effort => i128(effort.awaiting()))
   unlogged = efforts.sum(effort => effort.unlogged)
 
-  var text = "Bytes sent: {number(sent)} ({number(resent)} resent)"
+  var text = "Bytes sent: {number(sent)} ({number(replayed.covered_total_resent())} resent)"
   if unlogged > 0 { text += ", and {number(unlogged)} that the log doesn't show" }
   text += ". Kept: {number(kept)}. Discarded: {number(discarded)}."
   if awaiting > 0 { text += " Awaiting an answer: {number(awaiting)}." }

@@ -69,6 +69,8 @@ pub fn Replay.covered_resent(self, batch: BatchNumber) -> Total {
   @site.efforts[batch].resent() - (@earlier_effort(batch)?.resent() else 0)
 }
 
+pub fn Replay.covered_total_resent(self) -> Total { @site.resent - (@cut?.earlier.resent else 0) }
+
 // The attempts at a batch that sent anything from the start on.
 pub fn Replay.covered_attempts(self, batch: BatchNumber) -> [Attempt] {
   attempts = @site.efforts[batch].attempts
