@@ -1108,7 +1108,16 @@ test "a size from before the start still decides which lines are skipped" with s
     expect result.exit_code == 1 and result.stderr == run_command("-", input: input).stderr
     expect result.stdout.contains("batch 1: unfinished (1 line skipped)")
     expect result.stdout.contains("Since 2027-01-01, from line 2.")
-    expect result.stdout.lines().last()?.words().list().join(" ") == "lines 2-3 none 0 0 1 6 1 #"
+    expect result.stdout.lines().last()?.words().list().join(" ") == "line 3 none 0 0 1 6 1 #"
+  })
+}
+
+test "a start that's skipped begins the history only if it unconfirms a batch" with scenarios {
+  (kept, label) = each((3, "lines 3-4"), (9, "2027-01-01"))
+  input = "ack 1 {kept}/9\n2027-01-01 ack 1 5/5\nack 0 4/4\ndisconnect\n"
+  with_tool(() => {
+    rows = run_command("--since 2027-01-01 -", input: input).stdout.lines()
+    expect rows[rows.size - 2].starts_with("When") and rows[rows.size - 1].starts_with(label)
   })
 }
 

@@ -23,7 +23,8 @@ pub fn Reader.replay_since(self, name: Str, since: time.Date) -> Replay {
     return Replay { ..later, skipped: whole.skipped, start }
   }
 
-  rows = whole.history.since(start, earlier.site)
+  first_line = first_used_line(@entries[at..], earlier.site, whole.skipped) else start
+  rows = whole.history.since(first_line, earlier.site)
   Replay { ..whole, start, cut: Cut { earlier: earlier.site, later: later.site, history: rows } }
 }
 
@@ -46,6 +47,18 @@ fn carried_over(earlier: Site, later: [(Size, Entry)], start: Size) -> List<(Siz
 fn is_clean_cut(earlier: Site, later: Site) -> Bool {
   earlier.waiting_on() is none
     and (later.newest_batch is none or later.first_batch() == earlier.first_gap())
+}
+
+// The first of the later lines that the history uses. It uses a skipped one that unconfirms a
+// batch.
+fn first_used_line(later: [(Size, Entry)], earlier: Site, skipped: [SkippedLine]) -> Size? {
+  skipped_lines = Set.of(skipped.map(each => each.line))
+  for (line, entry) in later {
+    if not skipped_lines.has(line) { return line }
+    if entry.event.batch() is some(batch) and earlier.is_confirmed(batch) { return line }
+  }
+
+  none
 }
 
 // Has the batches that the report covers, its disconnects, and its byte counts apart from the
