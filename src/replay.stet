@@ -164,6 +164,7 @@ pub fn Reader.replay(self, name: Str) -> Replay {
   }
 
   claim result.site.first_batch() == (@lowest_batch() else 0)
+  claim result.start is none and result.cut is none
 
   // No entry is left out or repeated, and no skipped line is forgotten.
   claim every each in @entries { Replay.record(entry: each.1, line: each.0) called }

@@ -9,23 +9,93 @@ type Cut {
   history: History,
 }
 
+spec fn is_dated_from(entry: Entry, since: time.Date) -> Bool {
+  entry.date is some(date) and not (date < since)
+}
+
+spec fn is_ever_confirmed(entries: [(Size, Entry)], batch: Int) -> Bool {
+  any size: Int { ends_confirmed(entries, batch, size) }
+}
+
 pub fn Reader.replay_since(self, name: Str, since: time.Date) -> Replay {
+  // The start is the first entry that's dated `since` or later, if there is one.
+  claim (result.start is none) == every each in @entries { not is_dated_from(each.1, since) }
+  claim every at, (line, entry) in @entries {
+    if is_dated_from(entry, since)
+        and every before in @entries[..at] { not is_dated_from(before.1, since) } {
+      result.start == line
+    }
+  }
+
+  claim result.skipped == @replay(name).skipped
+
+  // With nothing before the start, or no start, nothing is left out.
+  claim if result.start is none or is_dated_from(@entries[0].1, since) {
+    identical(result.covered(), @replay(name).site)
+      and identical(result.site, @replay(name).site)
+      and result.covered_history() == @replay(name).history
+  }
+
+  // Leaving lines out never carries a site past a batch that the whole log doesn't confirm.
+  claim if result.site.current_through() is some(last) {
+    every batch in (@lowest_batch() else 0)..=last { is_ever_confirmed(@entries, batch) }
+  }
+
   whole = @replay(name)
   at = @find_start(since) else return whole
   start = @entries[at].0
   if at == 0 { return Replay { ..whole, start } }
 
-  earlier = Reader { entries: @entries[..at], salvaged: [whole.site.first_batch()] }.replay(name)
+  before = Reader { entries: @entries[..at], salvaged: [whole.site.first_batch()] }
+  earlier = before.replay(name)
   salvaged = @salvaged.filter(batch => not earlier.site.is_confirmed(batch))
   entries = carried_over(earlier.site, @entries[at..], start) + @entries[at..]
-  later = Reader { entries, salvaged }.replay(name)
+  after = Reader { entries, salvaged }
+  later = after.replay(name)
   if is_clean_cut(earlier.site, later.site) {
+    if later.site.current_through() is some(last) {
+      spec gap = earlier.site.first_gap()
+      prove later.site.first_batch() == gap
+      prove every each in after.entries {
+        if each.1.event.batch() is some(batch) { after.names(batch) and batch >= gap }
+      }
+
+      prove after.entries == @entries[at..]
+      prove before.names(whole.site.first_batch())
+      prove every batch in whole.site.first_batch()..gap {
+        is_ever_confirmed(@entries[..at], batch)
+      }
+
+      prove every batch in gap..=last { is_ever_confirmed(@entries[at..], batch) }
+      proof halves_confirm(@entries, at, whole.site.first_batch(), gap, last)
+    }
+
     return Replay { ..later, skipped: whole.skipped, start }
   }
 
   first_line = first_used_line(@entries[at..], earlier.site, whole.skipped) else start
   rows = whole.history.since(first_line, earlier.site)
   Replay { ..whole, start, cut: Cut { earlier: earlier.site, later: later.site, history: rows } }
+}
+
+// What either half of a log confirms, all of it does, if the later half names only later batches.
+proof fn halves_confirm(entries: [(Size, Entry)], at: Size, first: Int, gap: Int, last: Int) {
+  require at <= entries.size
+  require every each in entries[at..] { (each.1.event.batch() else gap) >= gap }
+  require every batch in first..gap { is_ever_confirmed(entries[..at], batch) }
+  require every batch in gap..=last { is_ever_confirmed(entries[at..], batch) }
+
+  claim every batch in first..=last { is_ever_confirmed(entries, batch) }
+
+  prove every batch: Int, size: Int {
+    if batch < gap and ends_confirmed(entries[..at], batch, size) {
+      ends_confirmed(entries, batch, size)
+    }
+  }
+
+  prove every batch: Int, size: Int {
+    if ends_confirmed(entries[at..], batch, size) { ends_confirmed(entries, batch, size) }
+  }
 }
 
 // The position of the first entry that's dated `since` or later.
@@ -35,6 +105,10 @@ fn Reader.find_start(self, since: time.Date) -> Int? {
 
 // An acknowledgment of what's kept, for each earlier batch that's unconfirmed or is named again.
 fn carried_over(earlier: Site, later: [(Size, Entry)], start: Size) -> List<(Size, Entry)> {
+  claim every each in result {
+    each.1.event.batch() is some(batch) and earlier.efforts.has(batch)
+  }
+
   named = Set.of(later.filter_map(((_, entry)) => entry.event.batch()))
   earlier.efforts.filter_map((batch, effort) => {
     if effort.is_confirmed() and not named.has(batch) { return none }
