@@ -86,16 +86,6 @@ proof fn halves_confirm(entries: [(Size, Entry)], at: Size, first: Int, gap: Int
   require every batch in gap..=last { is_ever_confirmed(entries[at..], batch) }
 
   claim every batch in first..=last { is_ever_confirmed(entries, batch) }
-
-  prove every batch: Int, size: Int {
-    if batch < gap and ends_confirmed(entries[..at], batch, size) {
-      ends_confirmed(entries, batch, size)
-    }
-  }
-
-  prove every batch: Int, size: Int {
-    if ends_confirmed(entries[at..], batch, size) { ends_confirmed(entries, batch, size) }
-  }
 }
 
 // The position of the first entry that's dated `since` or later.
