@@ -19,6 +19,7 @@ for each verdict, and its backlog history.
 |-|-|
 | `--batch N` | Lists each attempt at batch N, as in `tmp/main --batch 42 examples/hilltop.log` |
 | `--all` | Lists confirmed batches too, and the whole history and not just its last 14 rows |
+| `--since DATE` | Reports on each log from that date on. It can't go with `--worklist` |
 | `--worklist DATE` | Prints the worklist in place of the report. It can't go with `--batch` or `--all` |
 | `--stuck-after N` | How many failures with no advance make a batch stuck (3) |
 | `--within BYTES` | How far apart two failures at "the same place" may be (1% of the batch, up to 65,536) |
@@ -67,6 +68,31 @@ position, so progress, resent and discarded bytes, attempts and the verdict all 
 sizes. Its size, its bytes left, being confirmed and the default for `--within` go by the latest. The
 last line under its verdict says how often the size changed.
 
+## Reporting from a date
+
+`tmp/main --since 2027-01-05 examples/*.log` leaves out each log's older lines. A log's **start** is its
+first well-formed line that's dated DATE or later. Every line from there on counts, whatever its date,
+and line numbers are still those of the whole file. The start is named under the site's heading:
+
+    == examples/hilltop ==
+    Since 2027-01-05, from line 8.
+
+A log with no start is reported whole, and says so there. Skipped lines are named and counted wherever
+they are, so the exit code is the same as without the option.
+
+If a site had no backlog at the start, and the later lines begin with its next batch or name none, the
+report is that of the later lines alone. The site is then current through `none` until their first batch
+is confirmed.
+
+Otherwise the later lines would mislead by themselves, as by hiding a batch that got stuck before DATE.
+So how current the site is, and its backlog, go by the whole log. A batch is **carried over** the start
+if it's unconfirmed there, or a later line names it.
+
+- Its bytes sent, resent and discarded and its attempts are counted from the start.
+- What's kept, what's progress, which bytes are resent and its verdict go by the whole log. The evidence
+  for a verdict says how many earlier attempts it also counts.
+- Its bytes that were kept before the start are among those "that the log doesn't show".
+
 ## The worklist
 
 `tmp/main --worklist 2027-01-07 examples/*.log` says who is furthest behind and what to do, where that
@@ -109,6 +135,9 @@ before any have no day. Every event still counts, whatever its date.
 
 - A batch may be older than its first line, so a site may be more days behind than the worklist says.
 - A wrong but plausible date is believed, as from a clock that starts the log at 2000-01-01.
+- With `--since`, a clock that ran ahead makes the report start early, since one line that's dated DATE
+  or later is enough.
+- `--since` still reads the whole log, and takes up to about twice the time and memory.
 - The worklist's wait leaves out batches that aren't yet logged.
 - A log can't tell whether a rebuilt batch holds new data. So a batch that was really repaired shows no
   progress until it passes its old best, and may keep its old verdict until it gets farther or is
@@ -119,7 +148,8 @@ before any have no day. Every event still counts, whatever its date.
 ## What's proved, and what's tested
 
 The proofs start from each line as it was parsed, and stop at the numbers and verdicts that the
-report is made from. They cover the runs that finish, and don't rule out a panic.
+report is made from. They cover the runs that finish, and don't rule out a panic. All but the last item
+are about the report without `--since`, and the worklist.
 
 Proved, for any log:
 - **Progress.** Only an acknowledgment adds to a site's progress, and only by the bytes that no earlier
@@ -151,6 +181,10 @@ Proved, for any log:
 - **Days behind.** The history's dates are believed exactly as described above. As a log is replayed, no
   line changes a site's days behind while it waits on the same batch. That a second run on a longer log
   gives the same days is only tested.
+- **`--since`.** The start is the first line that parses and is dated DATE or later, and there's none only
+  if no line is. The skipped lines are those of the usual report. If there's no start, or no line before
+  it parses, the site's standing, its batches and its history are the usual ones. And a site is never
+  current through a batch unless the whole log confirms every batch from the lowest to that one.
 
 Only tested:
 - Splitting a log into lines, parsing each, and finding the batch that a skipped line names.
@@ -160,12 +194,15 @@ Only tested:
 - "Slow" against "unfinished", the evidence for each verdict, and which batch the overview names.
 - The rest of the worklist: the count of days behind, the last progress, which step applies, the progress
   that a wait is estimated from, the note on the clock, and the order of the rows.
+- The rest of `--since`: which batches are carried over, and the counts, verdicts, backlog and history
+  of a report that leaves lines out.
 - The options, the exit code, adding up a site's byte counts, and all printing, including that of the
   skipped lines.
 
 On generated logs, the whole `--all` report is compared with that of a model that follows every byte.
 Those logs have up to four batches of up to 200 bytes, with rebuilt batches, damaged lines, dates that
-jump, `--within` and `--stuck-after`. A site's row of the worklist is compared too, for twelve DATEs.
-`--batch`, the shorter report, several sites and large numbers are tested by examples. Other generated
-logs must give the same report with any mix of line ends, and generated lines must read the same with a T
-or a space before their time.
+jump, `--within` and `--stuck-after`. The report with `--since` is compared too, and so is a site's row
+of the worklist, for twelve DATEs. `--batch`, the shorter report, several sites and large numbers are
+tested by examples. Other generated logs must give the same report with any mix of line ends, and just one
+more line when `--since` starts on their first line or finds no start. Generated lines must read the same
+with a T or a space before their time.
