@@ -54,7 +54,7 @@ the one word straight after the date, if that begins with one or two digits and 
 
 | Verdict | When |
 |-|-|
-| STUCK | At least three attempts in a row have failed without getting farther. Of the last twelve of them, three or more stopped at the same place, and no attempt got past it, even an open one. |
+| STUCK | At least three attempts in a row have failed without getting farther. Of the last twelve of them, three or more stopped at the same place, and none got past it. Nor has an attempt that's still open. |
 | weak link, repeating | The same, but they stopped at different places, or the batch has since got past them |
 | weak link, slow | It has failed, but at least two attempts got farther, and it isn't one of the above |
 | unfinished | It's too early to say |
@@ -148,16 +148,16 @@ before any have no day. Every event still counts, whatever its date.
 ## What's proved, and what's tested
 
 The proofs start from each line as it was parsed, and stop at the numbers and verdicts that the
-report is made from. They cover the runs that finish, and don't rule out a panic. All but the last item
-are about the report without `--since`, and the worklist.
+report is made from. They cover the runs that finish, and don't rule out a panic. For a report with
+`--since`, only the last item is proved.
 
 Proved, for any log:
 - **Progress.** Only an acknowledgment adds to a site's progress, and only by the bytes that no earlier
   one of that batch covered, at any size. The history's latest row gains just those bytes, its earlier
   rows never change, and its rows add up to the site's progress.
-- **Being current.** No batch that a line names is below the log's first. Every batch from there to the
-  one that a site is current through was acknowledged in full, and no later line that parses
-  acknowledges less of it or gives it another size. The next batch isn't wholly kept.
+- **Being current.** Every batch from the log's lowest to the one that a site is current through was
+  acknowledged in full, and no later line that parses acknowledges less of it or gives it another size.
+  The next batch isn't confirmed.
 - **What a line changes.** Each parsed line is applied once. A send or an acknowledgment changes only
   its own batch, and a disconnect ends every open attempt. Neither a send nor a disconnect confirms a
   batch.
@@ -167,35 +167,36 @@ Proved, for any log:
 - **Attempts.** A send begins one just when none is open, or when it repeats a byte of the open one. An
   attempt gets farther just when it sends a new byte, or the server keeps more than it ever has.
 - **STUCK.** A batch is stuck only if its last three finished attempts (or `--stuck-after`) all failed
-  without getting farther. After such a run, an unconfirmed batch is STUCK or "weak link, repeating"
-  exactly as described above, with the default tolerance or `--within`. It's stuck only if it failed
-  twice at the same place, and no attempt since has got past that place by more than the tolerance.
+  without getting farther. After such a run, an unconfirmed batch is STUCK or "weak link, repeating" as
+  the table of verdicts says, unless an open attempt has got farther. Places count as the same if they're
+  no more than `--within` apart. An attempt before that run may have got past where the batch is stuck.
 - **Bytes.** A batch's sent and resent counts are exact. Its discarded bytes are its resent ones, plus
-  each byte that was sent and is neither kept nor awaiting an answer, so they're never negative. The
-  bytes in a site's backlog are the sum of what isn't kept.
+  each byte that was sent and is neither kept nor awaiting an answer, so they're never negative. A
+  site's bytes left are the sum of what isn't kept, with nothing for a batch that's missing from the log.
 - **Skipped lines.** A line that the parser refuses is put on the list of skipped lines. So is one that
   changes a nonempty batch's size without starting it again. If that batch was confirmed, it no longer
   is, and otherwise the line changes nothing.
 - **The next step.** The worklist never says to wait while a batch in the backlog is STUCK, repeating or
   missing, and never says `none` for a site with a backlog. A site waits on its backlog's lowest batch.
-- **Days behind.** The history's dates are believed exactly as described above. As a log is replayed, no
-  line changes a site's days behind while it waits on the same batch. That a second run on a longer log
-  gives the same days is only tested.
-- **`--since`.** The start is the first line that parses and is dated DATE or later, and there's none only
-  if no line is. The skipped lines are those of the usual report. If there's no start, or no line before
-  it parses, the site's standing, its batches and its history are the usual ones. And a site is never
-  current through a batch unless the whole log confirms every batch from the lowest to that one.
+- **Days behind.** The worklist believes just those of the history's dates that its rule allows. As a log
+  is read, no line changes a site's days behind while it waits on the same batch. That a second run on a
+  longer log gives the same days is only tested.
+- **`--since`.** The start is the first line that parses and is dated DATE or later, if there is one. The
+  skipped lines are those of the usual report. If there's no start, or no line before it parses, nothing
+  is left out. The table at the top never calls a site current through a batch unless the whole log
+  confirms every batch from the lowest to that one. It may show a site as less current than it is.
 
 Only tested:
 - Splitting a log into lines, parsing each, and finding the batch that a skipped line names.
-- How often a batch's size changed, and on which line.
+- That the lines are applied in order, and that one skipped for its size is still on the list at the end.
+- How many bytes the server dropped, how often a batch's size changed, and on which line.
 - The number of batches in the backlog, and which are missing from the log.
-- Where the history's rows begin and end, and their Resent and Disconnects columns.
+- Where the history's rows begin and end, their dates, and their Resent and Disconnects columns.
 - "Slow" against "unfinished", the evidence for each verdict, and which batch the overview names.
 - The rest of the worklist: the count of days behind, the last progress, which step applies, the progress
   that a wait is estimated from, the note on the clock, and the order of the rows.
-- The rest of `--since`: which batches are carried over, and the counts, verdicts, backlog and history
-  of a report that leaves lines out.
+- The rest of `--since`: which batches are carried over, when a site is current through `none`, and the
+  counts, verdicts, backlog and history of a report that leaves lines out. REVIEWS.md has two bugs here.
 - The options, the exit code, adding up a site's byte counts, and all printing, including that of the
   skipped lines.
 
