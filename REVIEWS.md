@@ -81,3 +81,73 @@ Verdicts and advice:
 
 Speed: 200,000 separate ranges in descending order took 32 seconds here, and 71 with `--since`, where
 README.md says about 10.
+
+## 2027-01-08, at b59fea4
+
+One more bug, in the verdicts. The code hasn't changed since the last review, so bugs 1 and 2 are still open.
+
+Tried, with no other fault found:
+- 20,000 random logs of repeated retries, 50 sites to a run, against a separate model of the verdicts,
+  `--batch`, the dropped bytes, the history, and the worklist with its order. They varied `--stuck-after` and
+  `--within`, and reached every verdict and next step. The model follows the program's own account of a
+  failed attempt, so it agrees with it on bug 3.
+- 10,000 more with `--since` and `--batch` together, and with every byte position multiplied by 2^44.
+- 10,000 copies of the examples with random bytes damaged, under five sets of options. None panicked.
+- By hand: clients and servers that misbehave, stray lines that resemble events, UTF-16, gzip, NUL bytes, a
+  missing log, the years 0000 and 9999, and the edge of the 65,536 bytes for "the same place".
+- 5,000 sites with 64 open files allowed, a million skipped lines to a slow reader, 350 MB with only CR line
+  ends, a 50 MB line, and five more shapes of long log. Each took at most a few seconds.
+
+### Bug 3: a batch that's confirmed and then dropped, over and over, is never seen to repeat
+
+The server acknowledges the whole batch, and has lost it by the next connection, as when it throws away an
+upload that it can't import. Repeat these four lines 50 times:
+
+    2027-01-07 send 1 0-999/1000
+    ack 1 1000/1000
+    disconnect
+    ack 1 0/1000
+
+- Right: STUCK, or at least "weak link, repeating", and the worklist doesn't say to wait. The last 49 attempts
+  only won back dropped bytes. NOTES.md says that after enough such attempts a batch is repeating, and SPEC.md
+  is about "separating slow progress from endless repetition". With `999/1000` in the second line, the program
+  does say STUCK and `check the link`.
+- Got: `Batch 1 is unfinished, and it's too early to say why.`, beside 50 attempts, 49,000 bytes resent and 0
+  kept, with exit 0. `--worklist 2027-01-07` says `wait about 7 days`. The only warning is the line on dropped
+  bytes, which is in neither the top table nor the worklist.
+
+Put `send 1 0-499/1000` and `disconnect` before the first round, and the endless repetition is called
+"weak link, slow". If the log ends before its last `ack 1 0/1000`, the site is "all confirmed", and without
+`--batch 1` nothing says that the server dropped the batch 49 times.
+
+### For the owner to decide
+
+These follow the written rules, and aren't in the last review's list. A `;` separates a log's lines.
+
+Verdicts:
+- A batch that grows a little at each rebuild, and is sent whole each time, always "gets farther". After 30
+  rounds of `send 1 0-999/1000; ack 1 300/1000; disconnect`, with the size one larger each round and never more
+  than 300 kept, it's "weak link, slow", and the next step is to wait.
+- One byte clears STUCK, even within `--within`. After 20 failures at byte 600, one at 601 with no more kept
+  gives "weak link, slow" and `wait about 17 days`.
+- More failures can take the blame off a batch. Twelve retries after another batch last got through,
+  `look at batch 1` becomes `check the link`. The report then says "Since line 3, 15 attempts have failed"
+  and "No other batch made progress meanwhile", though one did after line 3.
+- If a client sends a batch's end first, failures at bytes 700, 300 and 500 are "stuck at byte 1,000".
+- Connections that break before any send aren't attempts. After one failed attempt and 20 rounds of
+  `ack 1 300/1000; disconnect`, it's still "too early to say".
+
+Logs:
+- A stray line such as `speed 12 kB/s` is taken to name batch 12. In a log that starts at 41, the site is then
+  current through `none`, 29 batches behind, and the next step is `find batch 12 (1 line skipped)`.
+- A comment with a timestamp, `2027-01-07 08:00:00 # rebooted`, is a skipped line, so the exit code is 1.
+- If a reinstalled client numbers its batches from 1 again, they count as the old ones. After a new batch 1
+  is confirmed today, the site is current through the old 3, and 371 days behind with "no new batch".
+- A line that's cut in its time runs into the next, as in `2026-12-20T08:02027-01-07T09:00:00Z ack 2 5/5`.
+  That's read as December 20 with no warning, so the site is "silent for 18 days".
+
+With `--since`:
+- `--batch 1` says "The log shows no attempt to send it." if all the attempts came before the start, even
+  just above the evidence that it's stuck.
+- Discarded bytes may have been sent before the start. A confirmed batch of 1,000 bytes that's rebuilt after
+  it shows 100 sent and 1,000 discarded.
