@@ -1189,3 +1189,52 @@ test "with no start, or one on the first line, --since only adds a line" (
       == CommandResult { ..usual, stdout }
   })
 }
+
+// One attempt at batch 1, which has 1,000 bytes. It sends from byte 0 to `last`, and gets no
+// answer.
+fn failure_at(last: Int) -> Text { "2027-01-07 send 1 0-{last}/1000\ndisconnect\n" }
+
+test "a batch is still suspected twelve failures after another got through" with scenarios {
+  input = failure_at(599).repeat(3) + "ack 2 5/5\n" + failure_at(599).repeat(12)
+  expected = """
+    Site   Current through  Newest  Backlog  Last heard  Status
+    stdin             none       2  1 batch  2027-01-07  batch 1: STUCK
+
+    == stdin ==
+    The log covers batches 1 to 2, with 15 disconnects.
+    Bytes sent: 9,000 (8,400 resent), and 5 that the log doesn't show. Kept: 5. Discarded: 9,000.
+
+    Batch   Size  Kept   Sent  Resent  Discarded  Attempts  Verdict
+        1  1,000     0  9,000   8,400      9,000        15  STUCK
+
+    Batch 1 is stuck at byte 600, with 0 kept.
+      Since line 3, 14 attempts have failed without getting any farther.
+      12 of the last 12 broke off there, and none got past it.
+      Other batches made progress meanwhile, so suspect this batch and not the link.
+
+    Backlog history
+    When        Current through  Progress  Resent  Disconnects  Bytes left  Backlog
+    2027-01-07             none         5   8,400           15       1,000        1  #
+
+    """
+
+  expect_report("-", input, expected)
+}
+
+test "old progress counts against a batch only if it has failed at one place since" with scenarios {
+  blurred = failure_at(599) + failure_at(589) + "ack 2 5/5\n" + failure_at(599).repeat(12)
+  outage =
+    failure_at(599) + failure_at(49) + "ack 2 5/5\n" + failure_at(399) + failure_at(49).repeat(12)
+
+  stdout = """
+    Site     Days behind  Waiting on  Last progress  Next step
+    blurred            0           1  none           look at batch 1
+    outage             0           1  none           check the link
+
+    """
+
+  with_tool(() => {
+    expect run_worklist([("blurred.log", blurred[..]), ("outage.log", outage[..])])
+      == CommandResult { exit_code: 0, stdout }
+  })
+}
