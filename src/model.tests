@@ -5,7 +5,7 @@ import ./verdict { Rules, Verdict }
 const batch_count = 4
 
 type Number = Int where 0 <= it < batch_count
-type Offset = Int where 0 <= it < 4
+pub type Offset = Int where 0 <= it < 4
 pub type Kept = Int where 0 <= it <= 4
 type Times = Int where 1 <= it <= 4
 pub type Within = Int where 0 <= it <= 3
@@ -201,6 +201,24 @@ pub fn ModelBatch.count_at_wall(self, rules: Rules) -> Int {
         and other.kept - stall.kept <= if resumes { 0 } else { blur }
     })
   )
+}
+
+// Where a stuck batch is stuck, as bytes sent and bytes kept.
+pub fn ModelBatch.wall(self, rules: Rules) -> (Int, Int) {
+  sent_to = @compared(rules).map(each => each.sent_to()).max() else panic("it has stalls")
+  kept = @compared(rules).map(each => each.kept).max() else panic("it has stalls")
+  (sent_to, kept)
+}
+
+// Attempt `first` failed. From it on, nothing got farther, and every failure stopped at the wall.
+pub fn ModelBatch.fails_at_wall_from(self, first: Int, rules: Rules) -> Bool {
+  blur = rules.within else (@size / 100)
+  (sent_to, kept) = @wall(rules)
+  @has_failed(first) and every at in first..@attempts.size {
+    is_near = (@attempts[at].sent_to() - sent_to).abs() <= blur
+      and (@attempts[at].kept - kept).abs() <= blur
+    not @advanced.has(at) and (is_near or not @has_failed(at))
+  }
 }
 
 pub fn ModelBatch.verdict(self, rules: Rules) -> Verdict {

@@ -195,8 +195,7 @@ fn explain_stalls(site: Model, number: Int, rules: Rules) -> List<Text> {
     return lines
   }
 
-  wall = batch.compared(rules).map(each => each.sent_to()).max() else panic("it has stalls")
-  most_kept = batch.compared(rules).map(each => each.kept).max() else panic("it has stalls")
+  (wall, most_kept) = batch.wall(rules)
 
   [
     "Batch {number} is stuck at byte {wall}, with {most_kept} kept.",
@@ -211,9 +210,16 @@ fn explain_stalls(site: Model, number: Int, rules: Rules) -> List<Text> {
 }
 
 pub fn is_suspected(site: Model, number: Int, rules: Rules) -> Bool {
-  recent = site.batches[number].stalls().last_items(4 * rules.stuck_after)
-  last = recent.size - 1
-  meanwhile = site.used.filter(each => recent[0].line <= each.line <= recent[last].line)
+  batch = site.batches[number]
+  recent = batch.stalls().last_items(4 * rules.stuck_after)
+  last = recent[recent.size - 1]
+  has_other_progress(site, number, recent[0].line, last.line) or any at, first in batch.attempts {
+    batch.fails_at_wall_from(at, rules) and has_other_progress(site, number, first.line, last.line)
+  }
+}
+
+fn has_other_progress(site: Model, number: Int, first_line: Int, last_line: Int) -> Bool {
+  meanwhile = site.used.filter(each => first_line <= each.line <= last_line)
   any at in 1..meanwhile.size {
     meanwhile[at].batch != number
       and meanwhile[at].after.progress > meanwhile[at - 1].after.progress
