@@ -1,6 +1,9 @@
 # Notes
 
 ## Open questions
+- Should another batch's progress still count against a stuck batch that has since got farther, in an
+  attempt that was confirmed, and then been rebuilt? The ticket speaks only of failures that got farther.
+  Here it doesn't count, since the link carried both batches then.
 - Should `--since` ever leave out an earlier line that still matters? The ticket leaves out all the lines
   before the start. But then a site would be current past a batch that got stuck before DATE, bytes that
   the server already had would be progress again, and a stuck batch would be merely unfinished. That
@@ -25,6 +28,7 @@
     rebuild or a wrong date.
 13. `--since` changes no answer unless it's given. When its start is the log's first line, or there is no
     start, the report is the usual one but for the added line.
+14. A suspected batch that always fails at the very same place stays suspected, however often it's retried.
 
 ## Other rules
 - The log's format is the one in README.md, with just sends, acknowledgments and disconnects. A byte
@@ -64,8 +68,7 @@
   the attempts after one have nothing kept until the server answers. So if a client rebuilds for every
   retry, and just one or two of the compared attempts are answered, the batch may be "weak link,
   repeating" though all broke off at one byte.
-- A stuck batch is blamed, and the link cleared, only if another batch made progress between the
-  failures that were compared.
+- A failure is placed among other batches' progress by the line of its first send.
 - A send from byte 0 with another size rebuilds a batch, and so does an acknowledgment of 0 bytes of
   another size that isn't 0. Any other line that changes a size is skipped, unless the batch was empty,
   and then it's a rebuild too. Skipped lines don't count toward "Its size changed".

@@ -62,6 +62,11 @@ the one word straight after the date, if that begins with one or two digits and 
 However near a failure was to that place, it doesn't count if a later attempt resumed from what it had
 left on the server, and the server then kept more.
 
+A STUCK batch is **suspected**, and not the link, if another batch made progress between two of those last
+twelve failures. So it is if that was between any two of its failures, however long ago, and from the first
+of them on it got no farther, and every failure stopped within `--within` of where it's stuck. A place is
+both bytes sent and bytes kept.
+
 A batch that starts again from byte 0 with another size has been **rebuilt**. That ends any open attempt
 and leaves nothing kept, but it isn't reported as the server dropping bytes. A byte is known by its
 position, so progress, resent and discarded bytes, attempts and the verdict all run across the batch's
@@ -192,7 +197,8 @@ Only tested:
 - How many bytes the server dropped, how often a batch's size changed, and on which line.
 - The number of batches in the backlog, and which are missing from the log.
 - Where the history's rows begin and end, their dates, and their Resent and Disconnects columns.
-- "Slow" against "unfinished", the evidence for each verdict, and which batch the overview names.
+- "Slow" against "unfinished", the evidence for each verdict, whether a stuck batch is suspected, and
+  which batch the overview names.
 - The rest of the worklist: the count of days behind, the last progress, which step applies, the progress
   that a wait is estimated from, the note on the clock, and the order of the rows.
 - The rest of `--since`: which batches are carried over, when a site is current through `none`, and the

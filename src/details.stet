@@ -151,8 +151,15 @@ fn explain_stuck(state: Site, batch: Size, effort: Effort, rules: Rules) -> List
 // Whether a stuck batch is itself to be suspected. Progress after its stalls is no evidence, since
 // the link may only just have come back.
 pub fn is_link_cleared(state: Site, batch: Size, rules: Rules) -> Bool {
-  recent = verdict.recent_stalls(state.efforts[batch].attempts, rules)
-  state.has_other_progress(batch, recent[0].line, recent[recent.size - 1].line)
+  effort = state.efforts[batch]
+  recent = verdict.recent_stalls(effort.attempts, rules)
+  place = verdict.farthest_place(verdict.compared_attempts(effort, rules))
+  var first_line = recent[0].line
+  if verdict.first_stall_at(effort.attempts, place, rules.tolerance(effort.size)) is some(stall) {
+    first_line = min(first_line, stall.line)
+  }
+
+  state.has_other_progress(batch, first_line, recent[recent.size - 1].line)
 }
 
 fn describe_stalls(effort: Effort) -> Text {

@@ -159,3 +159,9 @@ test "a batch that has failed for a long time is suspected just when the model s
       == model_report.is_suspected(expected, 0, rules)
   }
 }
+
+test "old progress doesn't count against a batch that has since been confirmed at another size" {
+  failures = "send 1 0-49/90; disconnect;".repeat(3) + "ack 2 5/5; ack 1 90/90;"
+  lines = explanation(failures + "send 1 0-49/91; disconnect;".repeat(3))
+  expect lines[0].contains("is stuck") and lines[3].starts_with("No other batch")
+}

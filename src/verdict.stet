@@ -84,6 +84,20 @@ pub fn farthest_place(attempts: [Attempt]) -> Place {
   place
 }
 
+// The earliest failure from which on no attempt got farther, and every failure stopped at `place`.
+// Unlike the attempts that are compared, it may be any distance back.
+pub fn first_stall_at(attempts: [Attempt], place: Place, tolerance: Size) -> read Attempt? {
+  last_break = attempts.find_last_where(
+    attempt => attempt.got_farther or (is_stall(attempt) and not place.is_near(attempt, tolerance))
+  )
+
+  attempts[(last_break else -1) + 1..].first_where(attempt => is_stall(attempt))
+}
+
+fn Place.is_near(self, attempt: Attempt, tolerance: Size) -> Bool {
+  (@sent_to - attempt.sent_to).abs() <= tolerance and (@kept - attempt.kept).abs() <= tolerance
+}
+
 // How many stalls stopped at the farthest place. However near one was, it doesn't count if a later
 // attempt resumed from what it left on the server and added to that.
 pub fn count_reaching(attempts: [Attempt], tolerance: Size) -> Size {
@@ -99,8 +113,7 @@ pub fn count_reaching(attempts: [Attempt], tolerance: Size) -> Size {
     invariant count
       == range_list(at, attempts.size).count(each => is_at_wall(attempts, each, tolerance))
 
-    is_near =
-      place.sent_to - attempt.sent_to <= tolerance and place.kept - attempt.kept <= tolerance
+    is_near = place.is_near(attempt, tolerance)
     if is_stall(attempt) and is_near and attempt.kept > built_on { count += 1 }
     built_on = max(built_on, min(attempt.sent_from, attempt.kept - 1))
   }

@@ -75,6 +75,11 @@ awk 'BEGIN {
   print "ack 0 9/9\nsend 100000 0-4/9\ndisconnect"
 }' | expect_worklist_row 'stdin 0 1 none look at batch 100000'
 
+# Another batch got through half a million failures ago.
+awk 'BEGIN {
+  for (n = 0; n < 500000; n++) print n == 3 ? "ack 2 5/5" : "2027-01-07 send 1 0-599/1000\ndisconnect"
+}' | expect_worklist_row 'stdin 0 1 none look at batch 1'
+
 # A wait that's too long for 64 bits.
 awk 'BEGIN {
   print "2027-01-07 ack 0 1/1"
