@@ -1238,3 +1238,106 @@ test "old progress counts against a batch only if it has failed at one place sin
       == CommandResult { exit_code: 0, stdout }
   })
 }
+
+// Each day, the client builds batch 42 again, 7 bytes larger, and sends all of it for nothing.
+fn growing_daily(days: Size) -> Text {
+  var text = ""
+  for day in 0..days {
+    size = 50_000 + 7 * day
+    text += "2027-01-{(day + 1).zero_pad(2)} send 42 0-{size - 1}/{size}\ndisconnect\n"
+  }
+
+  text
+}
+
+test "a growing batch that never arrives is stuck" with scenarios {
+  expected = """
+    Site   Current through  Newest  Backlog  Last heard  Status
+    stdin             none      42  1 batch  2027-01-04  batch 42: STUCK
+
+    == stdin ==
+    The log covers batch 42, with 4 disconnects.
+    Bytes sent: 200,042 (150,021 resent). Kept: 0. Discarded: 200,042.
+
+    Batch    Size  Kept     Sent   Resent  Discarded  Attempts  Verdict
+       42  50,021     0  200,042  150,021    200,042         4  STUCK
+
+    Batch 42 is stuck at byte 50,021, with 0 kept.
+      Since line 3, 3 attempts have failed without getting any farther.
+      3 of the last 3 broke off there, and none got past it.
+      No other batch made progress meanwhile, so a link that's down could look the same.
+      Its size changed 3 times, last on line 7.
+
+    Backlog history
+    When        Current through  Progress  Resent  Disconnects  Bytes left  Backlog
+    2027-01-01             none         0       0            1      50,000        1  #
+    2027-01-02             none         0  50,000            1      50,007        1  #
+    2027-01-03             none         0  50,007            1      50,014        1  #
+    2027-01-04             none         0  50,014            1      50,021        1  #
+
+    """
+
+  expect_report("-", growing_daily(4), expected)
+}
+
+test "a batch that has grown for 28 days is still stuck" with scenarios {
+  with_tool(() => {
+    expect run_command("-", input: growing_daily(28)).stdout.contains("batch 42: STUCK")
+  })
+}
+
+test "a batch that was sent whole gets farther only when the server keeps more" with scenarios {
+  input = """
+    send 42 0-499/600
+    ack 42 300/600
+    disconnect
+    send 42 0-699/700
+    ack 42 300/700
+    disconnect
+    send 42 0-799/800
+    ack 42 300/800
+    disconnect
+    send 42 0-899/900
+    ack 42 400/900
+    disconnect
+
+    """
+
+  expected = """
+    Site   Current through  Newest  Backlog  Last heard  Status
+    stdin             none      42  1 batch  unknown     batch 42: weak link, slow
+
+    == stdin ==
+    Batch 42 has 900 bytes.
+    Line  From   To  Sent  Resent  Kept  Farther  End
+       1     0  500   500       0   300  yes      disconnected
+       4     0  700   700     500   300  yes      disconnected
+       7     0  800   800     700   300  no       disconnected
+      10     0  900   900     800   400  yes      disconnected
+
+    Batch 42 is slow, as on a weak link.
+      3 of its 4 attempts got farther than any before.
+      Its size changed 3 times, last on line 10.
+
+    """
+
+  expect_report("--batch 42 -", input, expected)
+}
+
+test "nobody is told to wait for a batch that grows by more than --within" with scenarios {
+  rounds = [1000, 1100, 1200, 1300].map(
+    size => "2027-01-07 send 1 0-{size - 1}/{size}\nack 1 300/{size}\ndisconnect\n"
+  )
+
+  stdout = """
+    Site     Days behind  Waiting on  Last progress  Next step
+    growing            0           1  2027-01-07     check the link
+
+    """
+
+  with_tool(() => {
+    expect run_worklist([("growing.log", rounds.join("")[..])])
+      == CommandResult { exit_code: 0, stdout }
+    expect run_command("growing.log").stdout.contains("batch 1: weak link, repeating")
+  })
+}
