@@ -71,6 +71,7 @@ pub data ModelBatch {
   last_change_line: Int = 0,
   acks: List<Int> = [],
   seen: Set<Int> = Set(),
+  was_seen_whole: Bool = false,  // At some time it had bytes, and all of them had been seen.
   sent: Int = 0,
   resent: Int = 0,
   held: Set<Int> = Set(),       // The bytes that the server has a copy of.
@@ -106,11 +107,17 @@ fn ModelBatch.send(edit self, first: Int, last: Int, line: Int) {
   latest = @attempts.size - 1
   for byte in first..=last {
     @sent += 1
-    if @seen.has(byte) { @resent += 1 } else { @advanced.add(latest) }
+    if @seen.has(byte) { @resent += 1 } else if not @was_seen_whole { @advanced.add(latest) }
     @seen.add(byte)
     @attempts[latest].bytes.add(byte)
     @traveling.add(byte)
   }
+
+  @note_if_seen_whole()
+}
+
+fn ModelBatch.note_if_seen_whole(edit self) {
+  if @size > 0 and every byte in 0..@size { @seen.has(byte) } { @was_seen_whole = true }
 }
 
 fn ModelBatch.acknowledge(edit self, kept: Int) {
@@ -148,6 +155,7 @@ fn ModelBatch.acknowledge(edit self, kept: Int) {
     if @is_confirmed() { @succeeded.add(latest) }
   }
 
+  @note_if_seen_whole()
   @acks.push(kept)
   if @is_confirmed() { @stop() }
 }

@@ -109,3 +109,23 @@ test "an unanswered attempt after a rebuild has nothing kept" {
   expect site.efforts[1].attempts.map(attempt => attempt.kept) == [40, 40, 0, 0]
   expect verdict.judge(site.efforts[1], Rules {}) == :repeating
 }
+
+type Amount = Int where 1 <= it <= 12
+
+// Each retry has any size, stops anywhere, and may be answered with no more than was ever kept.
+test "a batch that was sent whole ends up stuck or repeating, if the server never keeps more" (
+  first_size: Amount,
+  first_kept: Amount?,
+  retries: List<(Amount, Amount, Amount?)>,
+) {
+  var site = Site.new(1)
+  best = min(first_kept else 0, first_size)
+  if best < first_size { site.play("send 1 {best}-{first_size - 1}/{first_size}") }
+  site.play("ack 1 {best}/{first_size}; disconnect; ack 1 0/{first_size}")
+  for at, (size, stop, answer) in retries {
+    site.play("send 1 0-{min(stop, size) - 1}/{size}")
+    if answer is some(kept) { site.play("ack 1 {min(kept, min(best, size - 1))}/{size}") }
+    site.play("disconnect")
+    expect (verdict.judge(site.efforts[1], Rules {}) is :stuck | :repeating) == (at >= 2)
+  }
+}
