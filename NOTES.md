@@ -1,6 +1,9 @@
 # Notes
 
 ## Open questions
+- Has a batch been sent whole if it shrinks to bytes that were all sent at a larger size? Here it has,
+  since a byte is known by its position. So a `send 1 0-49/100` that was cut from `/1000` can leave only
+  acknowledgments to get that batch farther. Passing an earlier, smaller size doesn't count.
 - Should another batch's progress still count against a stuck batch that has since got farther, in an
   attempt that was confirmed, and then been rebuilt? The ticket speaks only of failures that got farther.
   Here it doesn't count, since the link carried both batches then.
@@ -29,6 +32,8 @@
 13. `--since` changes no answer unless it's given. When its start is the log's first line, or there is no
     start, the report is the usual one but for the added line.
 14. A suspected batch that always fails at the very same place stays suspected, however often it's retried.
+15. A batch that was sent whole ends up STUCK or repeating if every later attempt fails, and the server
+    never keeps more.
 
 ## Other rules
 - The log's format is the one in README.md, with just sends, acknowledgments and disconnects. A byte

@@ -48,7 +48,8 @@ the one word straight after the date, if that begins with one or two digits and 
   lost on the way, duplicates, or dropped by the server after it acknowledged them.
 - An **attempt** fails at a disconnect or a rebuild, or when the client goes back over bytes that it
   sent in that attempt. It **gets farther** if it sends a new byte, or the server keeps more than it
-  ever has.
+  ever has. But once every byte of a nonempty batch has been sent or acknowledged, at any one of its sizes,
+  it has been **sent whole**, and later sends never get farther. Added bytes still aren't resent.
 - The **backlog** is the unconfirmed batches from the log's lowest number to its highest. The
   lowest may be on a line that was skipped.
 
@@ -147,6 +148,8 @@ before any have no day. Every event still counts, whatever its date.
 - A log can't tell whether a rebuilt batch holds new data. So a batch that was really repaired shows no
   progress until it passes its old best, and may keep its old verdict until it gets farther or is
   confirmed.
+- A batch that was sent whole, and grows by more than `--within` over the failures that are compared, may
+  be "weak link, repeating" and not STUCK.
 - Very many separate byte ranges in one batch are slow, since the time can grow with the square of their
   number: 200,000 in descending order take about 10 seconds. A million ordinary lines take under one.
 
@@ -170,7 +173,8 @@ Proved, for any log:
   its progress and which bytes were sent. It adds nothing to the bytes that the server dropped. The
   batch is then confirmed only by an acknowledgment of all of its latest size.
 - **Attempts.** A send begins one just when none is open, or when it repeats a byte of the open one. An
-  attempt gets farther just when it sends a new byte, or the server keeps more than it ever has.
+  attempt gets farther just when the server keeps more than it ever has, or it sends a new byte of a batch
+  that wasn't sent whole at an earlier size.
 - **STUCK.** A batch is stuck only if its last three finished attempts (or `--stuck-after`) all failed
   without getting farther. After such a run, an unconfirmed batch is STUCK or "weak link, repeating" as
   the table of verdicts says, unless an open attempt has got farther. Places count as the same if they're

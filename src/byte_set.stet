@@ -40,6 +40,14 @@ pub fn ByteSet.remove_below(edit self, limit: Size) {
   }
 }
 
+pub fn ByteSet.has_all_below(self, end: Size) -> Bool {
+  claim result == every byte in 0..end { @has(byte) }
+
+  first = @spans.first() else return end == 0
+  prove not @has(first.end)
+  end == 0 or (first.start == 0 and first.end >= end)
+}
+
 // How many of the bytes from `start` up to, but not including, `end` are in the set.
 pub spec fn ByteSet.members_between(self, start: Int, end: Int) -> Int {
   range_list(start, end).count(byte => @has(byte))

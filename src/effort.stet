@@ -21,7 +21,8 @@ pub data Attempt {
   kept: Size,  // How far the server's copy reached, going by what it said before the next attempt.
   sent: Total = 0,
   resent: Total = 0,
-  got_farther: Bool = false,  // It sent a new byte, or the server kept more than it ever had.
+  // The server kept more than it ever had, or it sent a new byte before the batch was sent whole.
+  got_farther: Bool = false,
   outcome: Outcome = :open,
 }
 
@@ -41,6 +42,8 @@ pub type Effort {
   pub readonly rebuilt_on: List<Size> = [],
   pub readonly attempts: List<Attempt> = [],
   pub readonly ever_sent: ByteSet = ByteSet.new(),
+  // It was sent or acknowledged whole at an earlier size. At the latest, that leaves no new bytes.
+  pub readonly was_sent_whole: Bool = false,
   in_flight: ByteSet = ByteSet.new(),   // What the open attempt has sent, if there is one.
   unanswered: ByteSet = ByteSet.new(),  // The part of that which no later acknowledgment covered.
   answered: Size = 0,                   // How many attempts had begun by the latest acknowledgment.
@@ -81,7 +84,7 @@ pub fn Effort.send(edit self, span: Span, line: Size) -> Size {
 
   // Sending is never progress, and confirms and answers nothing.
   claim @progress == old @progress and @kept == old @kept and @size == old @size
-  claim @answered == old @answered
+  claim @answered == old @answered and @was_sent_whole == old @was_sent_whole
   claim result == (old @ever_sent).members_between(span.start, span.end)
   claim every byte: Int {
     @ever_sent.has(byte) == ((old @ever_sent).has(byte) or span.start <= byte < span.end)
@@ -95,12 +98,15 @@ pub fn Effort.send(edit self, span: Span, line: Size) -> Size {
       == (span.start <= byte < span.end or (@in_flight.has(byte) and (old @unanswered).has(byte)))
   }
 
-  // An attempt gets farther just when it sends a byte that was never sent before.
+  // An attempt gets farther just when it sends a new byte of a batch that was never sent whole.
+  spec gets_farther = not (old @was_sent_whole)
+    and not every byte in span.start..span.end { (old @ever_sent).has(byte) }
+
   claim @advances() >= (old self).advances()
-  claim if every byte in span.start..span.end { (old @ever_sent).has(byte) } {
-    @advances() == (old self).advances()
-  } else {
+  claim if gets_farther {
     @attempts.last() is some(last) and last.got_farther
+  } else {
+    @advances() == (old self).advances()
   }
 
   // A send begins an attempt just when none is open, or it repeats a byte of the open one.
@@ -116,7 +122,6 @@ pub fn Effort.send(edit self, span: Span, line: Size) -> Size {
   }
 
   // The open attempt starts and ends where its sends did.
-  spec has_new_byte = not every byte in span.start..span.end { (old @ever_sent).has(byte) }
   claim @attempts.last() is some(now)
     and now.outcome is :open
     and if goes_on {
@@ -124,12 +129,12 @@ pub fn Effort.send(edit self, span: Span, line: Size) -> Size {
         and now.sent_from == min(was.sent_from, span.start)
         and now.sent_to == max(was.sent_to, span.end)
         and now.kept == was.kept
-        and now.got_farther == (was.got_farther or has_new_byte)
+        and now.got_farther == (was.got_farther or gets_farther)
     } else {
       now.sent_from == span.start
         and now.sent_to == span.end
         and now.kept == @kept
-        and now.got_farther == has_new_byte
+        and now.got_farther == gets_farther
     }
 
   // A client that goes back over its own bytes has given up on that attempt, even if no disconnect
@@ -150,7 +155,7 @@ pub fn Effort.send(edit self, span: Span, line: Size) -> Size {
   attempt.sent_to = max(attempt.sent_to, span.end)
   attempt.sent += span.end - span.start
   attempt.resent += resent
-  if resent < span.end - span.start { attempt.got_farther = true }
+  if resent < span.end - span.start and not @was_sent_whole { attempt.got_farther = true }
   resent
 }
 
@@ -166,7 +171,7 @@ spec fn Effort.revised(self, at: Int, kept: Size) -> Attempt {
 pub fn Effort.acknowledge(edit self, kept: Size) -> Size {
   require kept <= @size
 
-  claim @kept == kept and @size == old @size
+  claim @kept == kept and @size == old @size and @was_sent_whole == old @was_sent_whole
   claim every byte: Int {
     @ever_sent.has(byte) == ((old @ever_sent).has(byte) or 0 <= byte < kept)
   }
@@ -237,6 +242,7 @@ pub spec fn Effort.is_cut_off(self, earlier: Effort) -> Bool {
   (@size, @kept, @progress) == (earlier.size, earlier.kept, earlier.progress)
     and @answered == earlier.answered
     and @ever_sent == earlier.ever_sent
+    and @was_sent_whole == earlier.was_sent_whole
     and @attempts.size == earlier.attempts.size
     and every at, attempt in earlier.attempts {
       @attempts[at] == attempt.ended_by(:disconnected, earlier)
@@ -254,7 +260,7 @@ pub fn Effort.disconnect(edit self) {
 
 // Gives up what the server kept, because the batch has turned up with another size.
 pub fn Effort.abandon(edit self) {
-  claim @kept == 0 and not @has_open_attempt()
+  claim @kept == 0 and not @has_open_attempt() and @was_sent_whole == old @was_sent_whole
   claim @progress == old @progress and total_resent(@attempts) == total_resent(old @attempts)
 
   @end_attempt(:restarted)
@@ -267,12 +273,18 @@ pub fn Effort.rebuild(edit self, size: Size, line: Size) {
   claim @size == size and @kept == 0 and @forgotten == old @forgotten
   claim @progress == old @progress and @ever_sent == old @ever_sent
 
+  // Once a batch with bytes has been sent whole, no other size undoes that.
+  claim @was_sent_whole
+    == (old @was_sent_whole
+      or (old @size > 0 and every byte in 0..old @size { @ever_sent.has(byte) }))
+
   // The attempts stay as they were, except that an open one ends.
   claim @attempts.size == old @attempts.size
   claim every at, attempt in old @attempts {
     @attempts[at] == attempt.ended_by(:restarted, old self)
   }
 
+  if @size > 0 and @ever_sent.has_all_below(@size) { @was_sent_whole = true }
   @abandon()
   @size = size
   @rebuilt_on.push(line)

@@ -48,6 +48,12 @@ fn Replay.record(edit self, entry: Entry, line: Size) {
     }
   }
 
+  // The most that was ever kept of a batch changes only to what the entry acknowledges.
+  claim every batch: BatchNumber {
+    @site.high_mark(batch) == (old @site).high_mark(batch)
+      or (entry.event is :ack(ack) and ack.batch == batch and ack.kept == @site.high_mark(batch))
+  }
+
   claim Site.record.calls.size == 1 and Site.record(event: entry.event, line: line) called
 
   // No line changes when a batch first appeared, which the worklist's days behind rely on.
@@ -190,8 +196,9 @@ pub fn Reader.replay(self, name: Str) -> Replay {
       }
     }
 
-    invariant every batch, effort in replayed.site.efforts {
-      effort.progress == 0 or acknowledges(@entries, batch, effort.progress)
+    invariant every batch: BatchNumber {
+      most = replayed.site.high_mark(batch)
+      most == 0 or acknowledges(@entries, batch, most)
     }
 
     replayed.record(entry, line)

@@ -141,7 +141,7 @@ spec fn Site.has_other_size(self, batch: BatchNumber, size: Size) -> Bool {
 }
 
 // The most that the server has ever acknowledged of a batch, at any size.
-spec fn Site.high_mark(self, batch: BatchNumber) -> Int { @efforts.get(batch)?.progress else 0 }
+pub spec fn Site.high_mark(self, batch: BatchNumber) -> Int { @efforts.get(batch)?.progress else 0 }
 
 // How far an event takes a batch beyond that.
 pub spec fn Site.gain_from(self, event: Event) -> Int {

@@ -129,3 +129,18 @@ test "a batch that was sent whole ends up stuck or repeating, if the server neve
     expect (verdict.judge(site.efforts[1], Rules {}) is :stuck | :repeating) == (at >= 2)
   }
 }
+
+test "a batch is sent whole once every position in its size at the time has been sent" {
+  (earlier, gets_farther) = each(
+    ("ack 1 0/0", true),
+    ("send 1 0-3/9; send 1 5-8/9", true),
+    ("send 1 0-3/5; send 1 0-6/9", true),
+    ("send 1 0-3/9; disconnect; send 1 4-8/9", false),
+    ("ack 1 4/8; ack 1 0/9; send 1 4-8/9", false),
+    ("send 1 0-6/9; ack 1 0/5", false),
+  )
+
+  var site = Site.new(1)
+  site.play("{earlier}; send 1 0-14/20")
+  expect site.efforts[1].attempts.last()?.got_farther == gets_farther
+}

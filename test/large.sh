@@ -43,6 +43,11 @@ awk 'BEGIN {
 }' | expect_row 'stdin none 1 1 batch unknown batch 1: STUCK'
 grep -qF 'Its size changed 299,999 times, last on line 899998.' out
 
+# One batch grows for every retry, and is always sent whole.
+awk 'BEGIN {
+  for (size = 1000; size < 501000; size++) printf "send 1 0-%d/%d\ndisconnect\n", size - 1, size
+}' | expect_row 'stdin none 1 1 batch unknown batch 1: STUCK'
+
 # The server loses everything, and the site uploads it all again.
 awk 'BEGIN {
   for (round = 0; round < 2; round++)
