@@ -1341,3 +1341,76 @@ test "nobody is told to wait for a batch that grows by more than --within" with 
     expect run_command("growing.log").stdout.contains("batch 1: weak link, repeating")
   })
 }
+
+const confirmed_and_dropped = """
+  2027-01-07 send 1 0-999/1000
+  ack 1 1000/1000
+  disconnect
+  ack 1 0/1000
+
+  """
+
+test "the attempt that confirmed a batch fails when the server drops it" with scenarios {
+  resent = """
+    2027-01-07 send 1 0-999/1000
+    ack 1 1000/1000
+    send 1 0-999/1000
+    ack 1 1000/1000
+    disconnect
+    ack 1 400/1000
+
+    """
+
+  stdout = """
+    Site     Current through  Newest  Backlog  Last heard  Status
+    dropped             none       1  1 batch  2027-01-07  batch 1: STUCK
+    resent              none       1  1 batch  2027-01-07  batch 1: unfinished
+
+    == dropped ==
+    Batch 1 has 1,000 bytes.
+    Line  From     To   Sent  Resent   Kept  Farther  End
+       1     0  1,000  1,000       0  1,000  yes      dropped
+       5     0  1,000  1,000   1,000  1,000  no       dropped
+       9     0  1,000  1,000   1,000  1,000  no       dropped
+      13     0  1,000  1,000   1,000  1,000  no       dropped
+
+    Batch 1 is stuck at byte 1,000, with 1,000 kept.
+      Since line 5, 3 attempts have failed without getting any farther.
+      3 of the last 3 broke off there, and none got past it.
+      No other batch made progress meanwhile, so a link that's down could look the same.
+      The server dropped at least 4,000 bytes that it had acknowledged.
+
+    == resent ==
+    Batch 1 has 1,000 bytes.
+    Line  From     To   Sent  Resent   Kept  Farther  End
+       1     0  1,000  1,000       0  1,000  yes      dropped
+       3     0  1,000  1,000   1,000  1,000  no       confirmed
+
+    Batch 1 is unfinished, and it's too early to say why.
+      The server dropped at least 600 bytes that it had acknowledged.
+
+    """
+
+  logs = [("dropped.log", confirmed_and_dropped.repeat(4)[..]), ("resent.log", resent)]
+  with_tool(() => {
+    expect run_on(logs, "--batch 1") == CommandResult { exit_code: 0, stdout }
+  })
+}
+
+test "nobody is told to wait for a batch that the server keeps dropping" with scenarios {
+  stdout = """
+    Site     Days behind  Waiting on  Last progress  Next step
+    dropped            0           1  2027-01-07     check the link
+    thrice             0           1  2027-01-07     wait about 7 days
+
+    """
+
+  dropped = confirmed_and_dropped.repeat(each(4, 50))
+  with_tool(() => {
+    expect run_worklist([
+      ("dropped.log", dropped[..]),
+      ("thrice.log", confirmed_and_dropped.repeat(3)[..]),
+    ]) == CommandResult { exit_code: 0, stdout }
+    expect run_command("dropped.log").stdout.contains("batch 1: STUCK")
+  })
+}
