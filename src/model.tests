@@ -81,6 +81,8 @@ pub data ModelBatch {
   attempts: List<ModelAttempt> = [],
   advanced: Set<Int> = Set(),  // The attempts that got farther, by position.
   succeeded: Set<Int> = Set(),
+  needless: Set<Int> = Set(),  // The attempts that only resent a batch while it was confirmed.
+  confirmer: Int? = none,      // The attempt that last confirmed it.
 }
 
 pub fn ModelBatch.is_confirmed(self) -> Bool { @held.size == @size }
@@ -91,6 +93,7 @@ fn ModelBatch.stop(edit self) {
   if not @is_sending() { return }
   @attempts[@attempts.size - 1].is_open = false
   if @is_confirmed() { @succeeded.add(@attempts.size - 1) }
+  if @is_confirmed() and @confirmer != @attempts.size - 1 { @needless.add(@attempts.size - 1) }
   @discarded += @traveling.size
   @traveling = Set()
 }
@@ -121,6 +124,12 @@ fn ModelBatch.note_if_seen_whole(edit self) {
 }
 
 fn ModelBatch.acknowledge(edit self, kept: Int) {
+  if @is_confirmed() and kept < @size and @confirmer is some(at) { _ = @succeeded.swap_remove(at) }
+  if not @is_confirmed() and kept == @size {
+    latest = @attempts.size - 1
+    @confirmer = if latest < 0 or @needless.has(latest) { none } else { latest }
+  }
+
   for edit attempt in @attempts {
     if not attempt.is_answered and kept < @held.size {
       attempt.kept = min(attempt.kept, attempt.bytes.keys().min() else panic("an attempt sends"))
@@ -171,7 +180,7 @@ pub fn ModelBatch.wasted(self) -> Int { @discarded + @traveling.intersection(@he
 
 pub fn ModelBatch.awaiting(self) -> Int { @traveling.difference(@held).size }
 
-fn ModelBatch.has_failed(self, at: Int) -> Bool {
+pub fn ModelBatch.has_failed(self, at: Int) -> Bool {
   not @attempts[at].is_open and not @succeeded.has(at)
 }
 

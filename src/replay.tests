@@ -21,6 +21,7 @@ fn compare(expected: Model, rules: Rules) {
     expect effort.sent() == batch.sent and effort.resent() == batch.resent
     expect effort.awaiting() == batch.awaiting()
     expect effort.discarded() == batch.wasted() and batch.discarded >= 0
+    for at, attempt in effort.attempts { expect attempt.outcome.is_failure == batch.has_failed(at) }
     expect verdict.judge(effort, rules) == batch.verdict(rules)
   }
 }
@@ -35,6 +36,27 @@ test "a replay agrees with the model after every step" (
   for step in steps {
     expected.step(step)
     compare(expected, Rules { stuck_after: if is_strict { 2 } else { 3 }, within })
+  }
+}
+
+// With just one batch, it's often confirmed, resent, dropped and rebuilt in the same log.
+table Move   | step: Step {
+  send       | :send(0, 0, 3)
+  confirm    | :confirm(0)
+  drop       | :ack(0, 0)
+  drop_one   | :ack(0, 3)
+  disconnect | :disconnect
+  shrink     | :resize(0, :tiny)
+  grow       | :resize(0, :medium)
+}
+
+test "a batch that's confirmed and dropped agrees with the model after every step" (
+  moves: List<Move>,
+) {
+  var expected = Model.new(:tiny)
+  for move in moves {
+    expected.step(move.step)
+    compare(expected, Rules { stuck_after: 2 })
   }
 }
 

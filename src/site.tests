@@ -144,3 +144,23 @@ test "a batch is sent whole once every position in its size at the time has been
   site.play("{earlier}; send 1 0-14/20")
   expect site.efforts[1].attempts.last()?.got_farther == gets_farther
 }
+
+// The ways for an attempt at a batch of 13 bytes to come to nothing. A drop's KEPT is less than 13.
+table Ending     | lines: Str {
+  cut_off        | "disconnect"
+  dropped        | "ack 1 13/13; ack 1 KEPT/13"
+  dropped_later  | "ack 1 13/13; disconnect; ack 1 13/13; ack 1 KEPT/13"
+  confirmed_late | "disconnect; ack 1 13/13; ack 1 KEPT/13"
+  dropped_twice  | "ack 1 13/13; ack 1 0/13; ack 1 13/13; ack 1 KEPT/13"
+}
+
+test "a batch that was confirmed ends up stuck or repeating, if each retry fails or is dropped" (
+  retries: List<(Amount, Ending, Amount)>,
+) {
+  var site = Site.new(1)
+  site.play("send 1 0-12/13; ack 1 13/13; ack 1 0/13")
+  for at, (stop, ending, lost) in retries {
+    site.play("send 1 0-{stop}/13; " + ending.lines.replace("KEPT", "{13 - lost}"))
+    expect (verdict.judge(site.efforts[1], Rules {}) is :stuck | :repeating) == (at >= 2)
+  }
+}
