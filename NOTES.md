@@ -1,6 +1,9 @@
 # Notes
 
 ## Open questions
+- Should resending a confirmed batch break a run of failures? It isn't a failure, and STUCK needs failures
+  in a row, so here it does. A batch that's confirmed, resent and then dropped in every round is therefore
+  never STUCK or repeating.
 - Has a batch been sent whole if it shrinks to bytes that were all sent at a larger size? Here it has,
   since a byte is known by its position. So a `send 1 0-49/100` that was cut from `/1000` can leave only
   acknowledgments to get that batch farther. Passing an earlier, smaller size doesn't count.
@@ -32,8 +35,8 @@
 13. `--since` changes no answer unless it's given. When its start is the log's first line, or there is no
     start, the report is the usual one but for the added line.
 14. A suspected batch that always fails at the very same place stays suspected, however often it's retried.
-15. A batch that was sent whole ends up STUCK or repeating if every later attempt fails, and the server
-    never keeps more.
+15. A batch that was sent whole ends up STUCK or repeating if every later attempt fails or is dropped,
+    and the server never keeps more.
 
 ## Other rules
 - The log's format is the one in README.md, with just sends, acknowledgments and disconnects. A byte
@@ -62,7 +65,12 @@
 - An acknowledgment answers only for bytes that were sent before it.
 - The server is believed when it acknowledges bytes that the log doesn't show being sent. The report
   counts them separately.
-- Sending a confirmed batch again counts as resent, and never as a failure.
+- Sending a confirmed batch again counts as resent, and never as a failure. But an attempt that's still
+  open when the batch is dropped is like any other from then on.
+- The attempt that confirmed a batch is the one that was latest when the server's copy became whole. There's
+  none if that one only resent a confirmed batch. A dropped attempt is confirmed again if the server then
+  acknowledges the whole batch before another attempt begins.
+- A skipped line that unconfirms a batch isn't a drop, and fails no attempt that has ended.
 - By default, "repeated" is three attempts, and "the same place" is within 1% of the batch's latest size
   but no more than 65,536 bytes.
 - A place is both how far an attempt sent and how much the server kept of the batch. The attempts that

@@ -47,9 +47,11 @@ the one word straight after the date, if that begins with one or two digits and 
 - **Resent** bytes had been sent or acknowledged before. **Discarded** bytes were sent for nothing:
   lost on the way, duplicates, or dropped by the server after it acknowledged them.
 - An **attempt** fails at a disconnect or a rebuild, or when the client goes back over bytes that it
-  sent in that attempt. It **gets farther** if it sends a new byte, or the server keeps more than it
-  ever has. But once every byte of a nonempty batch has been sent or acknowledged, at any one of its sizes,
-  it has been **sent whole**, and later sends never get farther. Added bytes still aren't resent.
+  sent in that attempt. When the server drops bytes of a confirmed batch, the attempt that confirmed it has
+  failed after all. `--batch` gives its end as `dropped`, and it keeps its Kept and Farther.
+- An attempt **gets farther** if it sends a new byte, or the server keeps more than it ever has. But once
+  every byte of a nonempty batch has been sent or acknowledged, at any one of its sizes, it has been **sent
+  whole**, and later sends never get farther. Added bytes still aren't resent.
 - The **backlog** is the unconfirmed batches from the log's lowest number to its highest. The
   lowest may be on a line that was skipped.
 
@@ -174,7 +176,8 @@ Proved, for any log:
   batch is then confirmed only by an acknowledgment of all of its latest size.
 - **Attempts.** A send begins one just when none is open, or when it repeats a byte of the open one. An
   attempt gets farther just when the server keeps more than it ever has, or it sends a new byte of a batch
-  that wasn't sent whole at an earlier size.
+  that wasn't sent whole at an earlier size. An acknowledgment fails an attempt just when it drops bytes of
+  the batch that the attempt confirmed.
 - **STUCK.** A batch is stuck only if its last three finished attempts (or `--stuck-after`) all failed
   without getting farther. After such a run, an unconfirmed batch is STUCK or "weak link, repeating" as
   the table of verdicts says, unless an open attempt has got farther. Places count as the same if they're
@@ -199,6 +202,7 @@ Only tested:
 - Splitting a log into lines, parsing each, and finding the batch that a skipped line names.
 - That the lines are applied in order, and that one skipped for its size is still on the list at the end.
 - How many bytes the server dropped, how often a batch's size changed, and on which line.
+- Telling the attempt that confirmed a batch from one that only resent it.
 - The number of batches in the backlog, and which are missing from the log.
 - Where the history's rows begin and end, their dates, and their Resent and Disconnects columns.
 - "Slow" against "unfinished", the evidence for each verdict, whether a stuck batch is suspected, and

@@ -23,3 +23,19 @@ test "a batch may have no attempts, or not be there" {
   expect render(replayed, 1, Rules {}).contains("The log shows no attempt to send it.")
   expect render(replayed, 2, Rules {}) == "No usable line mentions batch 2.\n"
 }
+
+test "only a drop fails the attempt that confirmed a batch, and nothing fails a resend" {
+  resend = "send 1 0-8/9; ack 1 9/9"
+  (later, ends) = each(
+    ("ack 1 8/9", "dropped"),
+    ("ack 1 8/9; ack 1 9/9", "confirmed"),
+    ("ack 1 0/10; ack 1 5/10; ack 1 0/10", "confirmed"),
+    ("ack 1 0/10; ack 1 10/10; ack 1 0/10", "dropped"),
+    ("{resend}; ack 1 0/9; ack 1 9/9; ack 1 0/9", "dropped confirmed"),
+    ("{resend}; ack 1 0/10; ack 1 10/10; ack 1 0/10", "confirmed confirmed"),
+    ("send 1 0-8/9; ack 1 0/9; ack 1 9/9; ack 1 0/9", "dropped dropped"),
+  )
+
+  effort = replay_of("send 1 0-8/9; ack 1 9/9; {later}").site.efforts[1]
+  expect effort.attempts.map(attempt => "{attempt.outcome.description}").join(" ") == ends
+}

@@ -11,6 +11,7 @@ pub table Outcome | is_failure: Bool | description: Str {
   confirmed       | false            | "confirmed"
   disconnected    | true             | "disconnected"
   restarted       | true             | "went back"
+  dropped         | true             | "dropped"
 }
 
 // One run of sends, in which no byte is sent twice.
@@ -47,9 +48,13 @@ pub type Effort {
   in_flight: ByteSet = ByteSet.new(),   // What the open attempt has sent, if there is one.
   unanswered: ByteSet = ByteSet.new(),  // The part of that which no later acknowledgment covered.
   answered: Size = 0,                   // How many attempts had begun by the latest acknowledgment.
+  confirmed_by: Size? = none,           // Which attempt last confirmed it, if one did.
 }
   claim @kept <= @progress and @kept <= @size
   claim @answered <= @attempts.size
+  claim if @confirmed_by is some(at) {
+    at < @answered and @attempts[at].outcome is :confirmed | :dropped
+  }
   // The latest attempt never has less kept than the server's last word.
   claim if @attempts.last() is some(last) { last.kept >= @kept }
   // Only the latest attempt can be open, and only an open one has bytes on their way.
@@ -84,7 +89,8 @@ pub fn Effort.send(edit self, span: Span, line: Size) -> Size {
 
   // Sending is never progress, and confirms and answers nothing.
   claim @progress == old @progress and @kept == old @kept and @size == old @size
-  claim @answered == old @answered and @was_sent_whole == old @was_sent_whole
+  claim @answered == old @answered and @confirmed_by == old @confirmed_by
+  claim @was_sent_whole == old @was_sent_whole
   claim result == (old @ever_sent).members_between(span.start, span.end)
   claim every byte: Int {
     @ever_sent.has(byte) == ((old @ever_sent).has(byte) or span.start <= byte < span.end)
@@ -160,11 +166,15 @@ pub fn Effort.send(edit self, span: Span, line: Size) -> Size {
 }
 
 // An attempt as it's seen once the server says `kept`. A drop may have come before any unanswered
-// one.
+// one, and a drop of a confirmed batch fails the one that confirmed it.
 spec fn Effort.revised(self, at: Int, kept: Size) -> Attempt {
   attempt = @attempts[at]
-  if kept >= @kept or at < @answered { return attempt }
-  Attempt { ..attempt, kept: min(attempt.kept, attempt.sent_from) }
+  if kept >= @kept { return attempt }
+  Attempt {
+    ..attempt,
+    kept: if at < @answered { attempt.kept } else { min(attempt.kept, attempt.sent_from) },
+    outcome: if @kept == @size and @confirmed_by == at { :dropped } else { attempt.outcome },
+  }
 }
 
 // Records that the server has the first `kept` bytes, and returns how many of them are progress.
@@ -181,7 +191,8 @@ pub fn Effort.acknowledge(edit self, kept: Size) -> Size {
   claim if kept <= old @progress { @advances() == (old self).advances() }
   claim if kept > old @progress and @attempts.last() is some(last) { last.got_farther }
 
-  // It begins no attempt and fails none. It counts for the latest, and ends it only by confirming.
+  // It begins no attempt, and fails one only by a drop. It counts for the latest, and ends that
+  // only by confirming.
   claim @attempts.size == old @attempts.size and @answered == @attempts.size
   claim every at in 0..@attempts.size - 1 { @attempts[at] == (old self).revised(at, kept) }
   claim if not @attempts.is_empty() {
@@ -194,14 +205,27 @@ pub fn Effort.acknowledge(edit self, kept: Size) -> Size {
     }
   }
 
+  // The attempt that confirms a batch is the latest, unless that one only resent a confirmed batch.
+  claim @confirmed_by
+    == if kept < @size or old @kept == @size {
+      old @confirmed_by
+    } else if @attempts.is_empty() or (old self).ends_with_needless_attempt() {
+      none
+    } else {
+      Size.of(@attempts.size - 1)
+    }
+
   claim if kept < @size { @in_flight == old @in_flight }
   claim every byte: Int {
     @unanswered.has(byte) == (kept < @size and byte >= kept and (old @unanswered).has(byte))
   }
 
   gained = max(kept - @progress, 0)
+  confirms = kept == @size and not @is_confirmed()
+  is_needless = @ends_with_needless_attempt()
   if kept < @kept {
     @forgotten += @kept - kept
+    if @is_confirmed() and @confirmed_by is some(at) { @attempts[at].outcome = :dropped }
 
     // The attempts since the last answer were credited with a copy that may already have been gone.
     for at in @answered..@attempts.size {
@@ -227,6 +251,10 @@ pub fn Effort.acknowledge(edit self, kept: Size) -> Size {
     edit attempt = @attempts[@attempts.size - 1]
     attempt.kept = max(attempt.kept, kept)
     if gained > 0 { attempt.got_farther = true }
+    if confirms {
+      @confirmed_by = if is_needless { none } else { @attempts.size - 1 }
+    }
+
     if kept == @size {
       attempt.outcome = :confirmed
       @in_flight = ByteSet.new()
@@ -240,7 +268,7 @@ pub fn Effort.acknowledge(edit self, kept: Size) -> Size {
 // It's the same as `earlier`, except that a disconnect has ended any attempt that was open.
 pub spec fn Effort.is_cut_off(self, earlier: Effort) -> Bool {
   (@size, @kept, @progress) == (earlier.size, earlier.kept, earlier.progress)
-    and @answered == earlier.answered
+    and (@answered, @confirmed_by) == (earlier.answered, earlier.confirmed_by)
     and @ever_sent == earlier.ever_sent
     and @was_sent_whole == earlier.was_sent_whole
     and @attempts.size == earlier.attempts.size
@@ -291,6 +319,11 @@ pub fn Effort.rebuild(edit self, size: Size, line: Size) {
 }
 
 pub fn Effort.has_open_attempt(self) -> Bool { @attempts.last()?.outcome == Outcome.open }
+
+// The latest attempt has ended, and only resent a batch that was already confirmed.
+fn Effort.ends_with_needless_attempt(self) -> Bool {
+  @attempts.last()?.outcome == Outcome.confirmed and @confirmed_by != @attempts.size - 1
+}
 
 fn Effort.end_attempt(edit self, failure: Outcome) {
   if not @has_open_attempt() { return }

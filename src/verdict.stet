@@ -122,14 +122,14 @@ pub fn count_reaching(attempts: [Attempt], tolerance: Size) -> Size {
 }
 
 spec fn fails_like(attempt: Attempt, other: Attempt) -> Bool {
-  attempt.outcome is :disconnected | :restarted
+  attempt.outcome is :disconnected | :restarted | :dropped
     and not attempt.got_farther
     and attempt.sent_to == other.sent_to
     and attempt.kept == other.kept
 }
 
 spec fn has_stalled(attempt: Attempt) -> Bool {
-  attempt.outcome is :disconnected | :restarted and not attempt.got_farther
+  attempt.outcome is :disconnected | :restarted | :dropped and not attempt.got_farther
 }
 
 // `other` neither sent nor had kept more than `tolerance` bytes beyond what `attempt` did.
@@ -192,7 +192,7 @@ pub fn judge(effort: Effort, rules: Rules) -> Verdict {
   claim if result is :stuck | :repeating {
     ended >= rules.stuck_after and every at in ended - rules.stuck_after..attempts.size {
       not attempts[at].got_farther
-        and (at == ended or attempts[at].outcome is :disconnected | :restarted)
+        and (at == ended or attempts[at].outcome is :disconnected | :restarted | :dropped)
     }
   }
 

@@ -48,6 +48,11 @@ awk 'BEGIN {
   for (size = 1000; size < 501000; size++) printf "send 1 0-%d/%d\ndisconnect\n", size - 1, size
 }' | expect_row 'stdin none 1 1 batch unknown batch 1: STUCK'
 
+# One batch is confirmed and dropped a quarter of a million times.
+awk 'BEGIN {
+  for (n = 0; n < 250000; n++) print "send 1 0-999/1000\nack 1 1000/1000\ndisconnect\nack 1 0/1000"
+}' | expect_row 'stdin none 1 1 batch unknown batch 1: STUCK'
+
 # The server loses everything, and the site uploads it all again.
 awk 'BEGIN {
   for (round = 0; round < 2; round++)
