@@ -1414,3 +1414,69 @@ test "nobody is told to wait for a batch that the server keeps dropping" with sc
     expect run_command("dropped.log").stdout.contains("batch 1: STUCK")
   })
 }
+
+test "--since says how current a site is, though its confirmed batches are left out"
+    with scenarios {
+  logs = [
+    ("next.log", "2026-12-30 ack 1 5/5\n2027-01-02 send 2 0-4/10\n"),
+    ("quiet.log", "ack 7 10/10\n2027-01-02 disconnect\n"),
+  ]
+
+  stdout = """
+    Site   Current through  Newest  Backlog    Last heard  Status
+    next                 1       2  1 batch    2027-01-02  batch 2: unfinished
+    quiet                7       7  0 batches  2027-01-02  all confirmed
+
+    == next ==
+    Since 2027-01-01, from line 2.
+    The log covers batch 2, with 0 disconnects.
+    Bytes sent: 5 (0 resent). Kept: 0. Discarded: 0. Awaiting an answer: 5.
+
+    Batch  Size  Kept  Sent  Resent  Discarded  Attempts  Verdict
+        2    10     0     5       0          0         1  unfinished
+
+    Batch 2 is unfinished, and it's too early to say why.
+
+    Backlog history
+    When        Current through  Progress  Resent  Disconnects  Bytes left  Backlog
+    2027-01-02                1         0       0            0          10        1  #
+
+    == quiet ==
+    Since 2027-01-01, from line 2.
+    No usable line from there on mentions a batch.
+
+    Backlog history
+    When        Current through  Progress  Resent  Disconnects  Bytes left  Backlog
+    2027-01-02                7         0       0            1           0        0
+
+    """
+
+  with_tool(() => {
+    expect run_on(logs, "--since 2027-01-01") == CommandResult { exit_code: 0, stdout }
+  })
+}
+
+test "a damaged line before the start doesn't hide how current a site is" with scenarios {
+  input = "2026-12-30 ack 1 5/5\n2026-12-31 send 2 0-\n2027-01-02 ack 3 5/5\n"
+  stdout = """
+    Site   Current through  Newest  Backlog  Last heard  Status
+    stdin                1       3  1 batch  2027-01-02  batch 2: not in the log (1 line skipped)
+
+    == stdin ==
+    Since 2027-01-01, from line 3.
+    The log covers batches 2 to 3, with 0 disconnects.
+    No usable line mentions batch 2.
+    Bytes sent: 0 (0 resent), and 5 that the log doesn't show. Kept: 5. Discarded: 0.
+
+    Backlog history
+    When        Current through  Progress  Resent  Disconnects  Bytes left  Backlog
+    2027-01-02                1         5       0            0           0        1  #
+
+    """
+
+  stderr = "syncs: -:2: skipped: expected send BATCH FIRST-LAST/SIZE\n"
+  with_tool(() => {
+    expect run_command("--since 2027-01-01 -", input: input)
+      == CommandResult { exit_code: 1, stdout, stderr }
+  })
+}
