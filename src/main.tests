@@ -1125,7 +1125,7 @@ fn names_batch_0(step: Step) -> Bool {
   step is :send(0, _, _) | :retry(0, _, _, _) | :scatter(0, _, _, _) | :ack(0, _) | :confirm(0)
 }
 
-// Few logs can be cut cleanly by chance, so an orderly one has batch 0 to itself before DATE.
+// Few logs have no backlog at the start by chance, so an orderly one confirms just batch 0 by then.
 test "the report since a date agrees with the model" (
   before: List<Step>,
   day: Day,
@@ -1156,6 +1156,7 @@ test "the report since a date agrees with the model" (
     printed = result.stdout.lines().map(line => line.words().list().join(" "))
     expect printed.filter(line => line != "")
       == model_report.render_since(whole, found, day.label, rules)
+    expect result.stdout.lines()[..2] == usual.stdout.lines()[..2]
     expect result.stderr == usual.stderr and result.exit_code == usual.exit_code
   })
 }

@@ -8,13 +8,7 @@ pub fn render(site: Model, rules: Rules) -> List<Text> {
 }
 
 pub fn render_since(site: Model, found: Excerpt?, since: Str, rules: Rules) -> List<Text> {
-  var lines = match found {
-    none => render(site, rules)
-    some(part) if part.is_clean(site) =>
-      render(Model { ..part.alone, skipped: site.skipped }, rules)
-    some(part) => render_part(site, part, rules)
-  }
-
+  var lines = render_part(site, found else model_since.everything(site), rules)
   lines.insert(3, match found {
     none => "No line is dated {since} or later, so this is the whole log."
     some(part) => "Since {since}, from line {part.start}."
@@ -84,6 +78,10 @@ fn cells(numbers: [Int]) -> Text { numbers.map(number => number.with_commas()).j
 
 fn details(site: Model, part: Excerpt, rules: Rules) -> List<Text> {
   newest = site.standing().newest else return ["No usable line mentions a batch."]
+  if part.later.batches.is_empty() and gaps(site).is_empty() {
+    return ["No usable line from there on mentions a batch."]
+  }
+
   disconnects =
     part.later.used.count(each => each.is_disconnect()).with_noun("disconnect", "disconnects")
   var lines: List<Text> = [

@@ -5,7 +5,6 @@ pub data Excerpt {
   start: Int,
   earlier: Model,  // The lines before the start.
   later: Model,    // The rest, with the server holding what it did at the start.
-  alone: Model,    // The rest, as if the earlier lines had been blanked by hand.
 }
 
 // Returns none if the log has no start.
@@ -33,38 +32,25 @@ fn is_well_formed(step: Step, site: Model) -> Bool {
 }
 
 fn split(earlier: Model, steps: [Step]) -> Excerpt {
-  var alone = Model { sizes: earlier.sizes, lines: earlier.lines, next_day: earlier.next_day }
-  var later = copy alone
+  var later = Model { sizes: earlier.sizes, lines: earlier.lines, next_day: earlier.next_day }
   for number, batch in earlier.batches {
     later.batches[number] = ModelBatch { size: batch.size, held: batch.held, seen: batch.held }
   }
 
-  for step in steps {
-    alone.step(step)
-    later.step(step)
-  }
+  for step in steps { later.step(step) }
 
   done = earlier.standing().confirmed
   later.batches.retain(
     (number, _) => not done.has(number) or later.used.any(line => line.batch == number)
   )
 
-  // A damaged line holds a site back wherever it is, unless its batch was confirmed by the start.
-  later.named = later.named.union(earlier.named).filter(number => not done.has(number))
-  later.named.extend(later.batches.keys())
-  alone.named = later.named
-  Excerpt { start: earlier.lines.size + 1, earlier, later, alone }
+  Excerpt { start: earlier.lines.size + 1, earlier, later }
 }
 
 // The batch after the last that the site was current through at the start.
 fn Excerpt.next_batch(self, whole: Model) -> Int {
   first = whole.first_batch()
   @earlier.standing().current_through(first).map(last => last + 1) else first
-}
-
-pub fn Excerpt.is_clean(self, whole: Model) -> Bool {
-  @earlier.standing().backlog(whole.first_batch()) == 0
-    and (@later.batches.is_empty() or @later.first_batch() == @next_batch(whole))
 }
 
 pub fn Excerpt.first_batch(self, whole: Model) -> Int {
@@ -85,5 +71,5 @@ pub fn Excerpt.attempts(self, whole: Model, number: Int) -> List<ModelAttempt> {
 
 // With no `--since`, everything is covered.
 pub fn everything(whole: Model) -> Excerpt {
-  Excerpt { start: 1, earlier: Model { sizes: whole.sizes }, later: whole, alone: whole }
+  Excerpt { start: 1, earlier: Model { sizes: whole.sizes }, later: whole }
 }

@@ -27,7 +27,9 @@ pub fn Reader.replay_since(self, name: Str, since: time.Date) -> Replay {
     }
   }
 
-  claim result.skipped == @replay(name).skipped
+  // The top table is made from these, so it's the same as without `--since`.
+  claim identical(result.site, @replay(name).site) and result.history == @replay(name).history
+  claim result.name == @replay(name).name and result.skipped == @replay(name).skipped
 
   // With nothing before the start, or no start, nothing is left out.
   claim if result.start is none or is_dated_from(@entries[0].1, since) {
