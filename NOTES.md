@@ -10,10 +10,6 @@
 - Should another batch's progress still count against a stuck batch that has since got farther, in an
   attempt that was confirmed, and then been rebuilt? The ticket speaks only of failures that got farther.
   Here it doesn't count, since the link carried both batches then.
-- Should `--since` ever leave out an earlier line that still matters? The ticket leaves out all the lines
-  before the start. But then a site would be current past a batch that got stuck before DATE, bytes that
-  the server already had would be progress again, and a stuck batch would be merely unfinished. That
-  breaks rules 1 to 5 and 8, so in just such logs the rules win, and batches are carried over the start.
 
 ## Rules that must always hold
 1. Resent bytes never count as progress.
@@ -37,6 +33,7 @@
 14. A suspected batch that always fails at the very same place stays suspected, however often it's retried.
 15. A batch that was sent whole ends up STUCK or repeating if every later attempt fails or is dropped,
     and the server never keeps more.
+16. `--since` never changes the top table.
 
 ## Other rules
 - The log's format is the one in README.md, with just sends, acknowledgments and disconnects. A byte
@@ -97,11 +94,7 @@
 - A line with a number above 2^56 is skipped.
 - For `--since`, a line is well-formed if it parses. So one that's skipped for changing a size can be the
   start, though its date then labels a row of the history only if it would without the option.
-- With `--since`, a batch is carried over the start if it's unconfirmed there, or a later line names it.
-  Its bytes sent, resent and discarded and its attempts are counted from the start. What's kept, what's
-  progress, what counts as resent and its verdict go by the whole log.
+- With `--since`, a batch that's missing from the log is never left out. `--batch` says of one that's left
+  out that no usable line mentions it.
 - A carried batch's kept bytes that were sent before the start count as bytes "that the log doesn't show".
   An attempt that has sends on both sides of the start is listed whole.
-- With `--since`, how current a site is and its backlog go by the whole log, unless it had no backlog at
-  the start and the later lines begin with the next batch, or name none. Then the report is that of the
-  later lines alone, so the site is current through `none` until their first batch is confirmed.

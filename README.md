@@ -88,13 +88,10 @@ and line numbers are still those of the whole file. The start is named under the
 A log with no start is reported whole, and says so there. Skipped lines are named and counted wherever
 they are, so the exit code is the same as without the option.
 
-If a site had no backlog at the start, and the later lines begin with its next batch or name none, the
-report is that of the later lines alone. The site is then current through `none` until their first batch
-is confirmed.
-
-Otherwise the later lines would mislead by themselves, as by hiding a batch that got stuck before DATE.
-So how current the site is, and its backlog, go by the whole log. A batch is **carried over** the start
-if it's unconfirmed there, or a later line names it.
+The top table, and the history's Current through, Bytes left and Backlog, always go by the whole log. A
+batch is **carried over** the start if it's unconfirmed there, or a later line names it. The other earlier
+batches are left out. If that's every batch, the site's part says `No usable line from there on mentions a
+batch.` For a batch that's carried over:
 
 - Its bytes sent, resent and discarded and its attempts are counted from the start.
 - What's kept, what's progress, which bytes are resent and its verdict go by the whole log. The evidence
@@ -194,9 +191,8 @@ Proved, for any log:
   is read, no line changes a site's days behind while it waits on the same batch. That a second run on a
   longer log gives the same days is only tested.
 - **`--since`.** The start is the first line that parses and is dated DATE or later, if there is one. The
-  skipped lines are those of the usual report. If there's no start, or no line before it parses, nothing
-  is left out. The table at the top never calls a site current through a batch unless the whole log
-  confirms every batch from the lowest to that one. It may show a site as less current than it is.
+  skipped lines, and all that the top table is made from, are those of the usual report. If there's no
+  start, or no line before it parses, nothing is left out.
 
 Only tested:
 - Splitting a log into lines, parsing each, and finding the batch that a skipped line names.
@@ -209,8 +205,8 @@ Only tested:
   which batch the overview names.
 - The rest of the worklist: the count of days behind, the last progress, which step applies, the progress
   that a wait is estimated from, the note on the clock, and the order of the rows.
-- The rest of `--since`: which batches are carried over, when a site is current through `none`, and the
-  counts, verdicts, backlog and history of a report that leaves lines out. REVIEWS.md has two bugs here.
+- The rest of `--since`: which batches are carried over, and the counts, evidence and history in a site's
+  part of a report that leaves lines out.
 - The options, the exit code, adding up a site's byte counts, and all printing, including that of the
   skipped lines.
 

@@ -10,6 +10,8 @@ pub fn render(replayed: Replay, rules: Rules, lists_all: Bool) -> Text {
   state = replayed.site
   covered = replayed.covered()
   newest = state.newest_batch else return "No usable line mentions a batch.\n"
+  if replayed.first_covered() > newest { return "No usable line from there on mentions a batch.\n" }
+
   var text = "The log covers {wording.batch_run(replayed.first_covered(), newest)}"
   text += ", with {covered.disconnects.with_noun("disconnect", "disconnects")}.\n"
   for (first, last) in state.missing_batches() {

@@ -1481,3 +1481,10 @@ test "a damaged line before the start doesn't hide how current a site is" with s
       == CommandResult { exit_code: 1, stdout, stderr }
   })
 }
+
+test "a missing batch isn't left out, even if no later line mentions a batch" with scenarios {
+  with_tool(() => {
+    expect report_since("ack 1 5/5; ack 3 5/5; 2027-01-02 disconnect")[5..7]
+      == ["The log covers batches 2 to 3, with 1 disconnect.", "No usable line mentions batch 2."]
+  })
+}

@@ -1,8 +1,8 @@
 // Replays a log for `--since`, whose report leaves out the lines before its start.
 part of replay
 
-// Where the earlier lines still matter, a replay is of the whole log. It says how the site stands,
-// and this says how much of it came from the start on.
+// A replay is always of the whole log. It says how the site stands, and this says how much of it
+// came from the start on.
 type Cut {
   earlier: Site,  // The site as it stood at the start.
   later: Site,    // The later lines, replayed on top of just what the server had kept.
@@ -34,7 +34,6 @@ pub fn Reader.replay_since(self, name: Str, since: time.Date) -> Replay {
   // With nothing before the start, or no start, nothing is left out.
   claim if result.start is none or is_dated_from(@entries[0].1, since) {
     identical(result.covered(), @replay(name).site)
-      and identical(result.site, @replay(name).site)
       and result.covered_history() == @replay(name).history
   }
 
@@ -50,44 +49,11 @@ pub fn Reader.replay_since(self, name: Str, since: time.Date) -> Replay {
 
   before = Reader { entries: @entries[..at], salvaged: [whole.site.first_batch()] }
   earlier = before.replay(name)
-  salvaged = @salvaged.filter(batch => not earlier.site.is_confirmed(batch))
-  entries = carried_over(earlier.site, @entries[at..], start) + @entries[at..]
-  after = Reader { entries, salvaged }
+  after = Reader { entries: carried_over(earlier.site, @entries[at..], start) + @entries[at..] }
   later = after.replay(name)
-  if is_clean_cut(earlier.site, later.site) {
-    if later.site.current_through() is some(last) {
-      spec gap = earlier.site.first_gap()
-      prove later.site.first_batch() == gap
-      prove every each in after.entries {
-        if each.1.event.batch() is some(batch) { after.names(batch) and batch >= gap }
-      }
-
-      prove after.entries == @entries[at..]
-      prove before.names(whole.site.first_batch())
-      prove every batch in whole.site.first_batch()..gap {
-        is_ever_confirmed(@entries[..at], batch)
-      }
-
-      prove every batch in gap..=last { is_ever_confirmed(@entries[at..], batch) }
-      proof halves_confirm(@entries, at, whole.site.first_batch(), gap, last)
-    }
-
-    return Replay { ..later, skipped: whole.skipped, start }
-  }
-
   first_line = first_used_line(@entries[at..], earlier.site, whole.skipped) else start
   rows = whole.history.since(first_line, earlier.site)
   Replay { ..whole, start, cut: Cut { earlier: earlier.site, later: later.site, history: rows } }
-}
-
-// What either half of a log confirms, all of it does, if the later half names only later batches.
-proof fn halves_confirm(entries: [(Size, Entry)], at: Size, first: Int, gap: Int, last: Int) {
-  require at <= entries.size
-  require every each in entries[at..] { (each.1.event.batch() else gap) >= gap }
-  require every batch in first..gap { is_ever_confirmed(entries[..at], batch) }
-  require every batch in gap..=last { is_ever_confirmed(entries[at..], batch) }
-
-  claim every batch in first..=last { is_ever_confirmed(entries, batch) }
 }
 
 // The position of the first entry that's dated `since` or later.
@@ -97,22 +63,11 @@ fn Reader.find_start(self, since: time.Date) -> Int? {
 
 // An acknowledgment of what's kept, for each earlier batch that's unconfirmed or is named again.
 fn carried_over(earlier: Site, later: [(Size, Entry)], start: Size) -> List<(Size, Entry)> {
-  claim every each in result {
-    each.1.event.batch() is some(batch) and earlier.efforts.has(batch)
-  }
-
   named = Set.of(later.filter_map(((_, entry)) => entry.event.batch()))
   earlier.efforts.filter_map((batch, effort) => {
     if effort.is_confirmed() and not named.has(batch) { return none }
     (start, Entry { date: none, event: :ack(Ack { batch, size: effort.size, kept: effort.kept }) })
   })
-}
-
-// Whether the later lines tell the truth by themselves: the earlier ones leave no backlog, and the
-// later ones neither go back to their batches nor skip the next.
-fn is_clean_cut(earlier: Site, later: Site) -> Bool {
-  earlier.waiting_on() is none
-    and (later.newest_batch is none or later.first_batch() == earlier.first_gap())
 }
 
 // The first of the later lines that the history uses. It uses a skipped one that unconfirms a
