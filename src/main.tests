@@ -1488,3 +1488,47 @@ test "a missing batch isn't left out, even if no later line mentions a batch" wi
       == ["The log covers batches 2 to 3, with 1 disconnect.", "No usable line mentions batch 2."]
   })
 }
+
+test "an attempt that began before the start still fails when it goes back" with scenarios {
+  three = "2026-12-31 send 1 0-99/1000\n2027-01-01 send 1 100-899/1000\nsend 1 0-99/1000\n"
+  four = three + "send 1 100-199/1000\n"
+  stdout = """
+    Site   Current through  Newest  Backlog  Last heard  Status
+    three             none       1  1 batch  2027-01-01  batch 1: unfinished
+    four              none       1  1 batch  2027-01-01  batch 1: unfinished
+
+    == three ==
+    Since 2027-01-01, from line 2.
+    The log covers batch 1, with 0 disconnects.
+    Bytes sent: 900 (100 resent). Kept: 0. Discarded: 800. Awaiting an answer: 100.
+
+    Batch   Size  Kept  Sent  Resent  Discarded  Attempts  Verdict
+        1  1,000     0   900     100        800         2  unfinished
+
+    Batch 1 is unfinished, and it's too early to say why.
+
+    Backlog history
+    When        Current through  Progress  Resent  Disconnects  Bytes left  Backlog
+    2027-01-01             none         0     100            0       1,000        1  #
+
+    == four ==
+    Since 2027-01-01, from line 2.
+    The log covers batch 1, with 0 disconnects.
+    Bytes sent: 1,000 (200 resent). Kept: 0. Discarded: 800. Awaiting an answer: 200.
+
+    Batch   Size  Kept   Sent  Resent  Discarded  Attempts  Verdict
+        1  1,000     0  1,000     200        800         2  unfinished
+
+    Batch 1 is unfinished, and it's too early to say why.
+
+    Backlog history
+    When        Current through  Progress  Resent  Disconnects  Bytes left  Backlog
+    2027-01-01             none         0     200            0       1,000        1  #
+
+    """
+
+  with_tool(() => {
+    expect run_on([("three.log", three[..]), ("four.log", four[..])], "--since 2027-01-01")
+      == CommandResult { exit_code: 0, stdout }
+  })
+}
