@@ -1,5 +1,5 @@
-import ./helpers { replay_of }
-import ./model { Bulk, Kept, Model, Offset, Within }
+import ./helpers { date_of, replay_of }
+import ./model { Bulk, Kept, Model, Offset, Step, Within }
 import ./model_report
 
 fn explanation(lines: Str) -> List<Text> { explain(replay_of(lines), 1, Rules {}) }
@@ -164,4 +164,45 @@ test "old progress doesn't count against a batch that has since been confirmed a
   failures = "send 1 0-49/90; disconnect;".repeat(3) + "ack 2 5/5; ack 1 90/90;"
   lines = explanation(failures + "send 1 0-49/91; disconnect;".repeat(3))
   expect lines[0].contains("is stuck") and lines[3].starts_with("No other batch")
+}
+
+// Nothing here ends an attempt but going back, so one is nearly always open at the start.
+type Move = send(Offset, Offset) | ack(Offset)
+
+fn Move.step(self) -> Step {
+  match self {
+    :send(first, last) => :send(0, first, last)
+    :ack(kept) => :ack(0, kept)
+  }
+}
+
+test "the bytes that await an answer since a date are the whole log's that were sent since" (
+  before: List<Move>,
+  after: List<Move>,
+) {
+  // Batch 1's line is the start.
+  var whole = Model.new(:tiny)
+  for move in before { whole.step(move.step()) }
+  earlier = whole.batches.get(0)?.open_attempt()
+  whole.step(:date(:monday))
+  whole.step(:ack(1, 0))
+
+  var sent = 0
+  for move in after {
+    whole.step(move.step())
+    if move is :send(first, last) { sent += (last - first).abs() + 1 }
+
+    batch = whole.batches[0]
+    var awaited = batch.traveling.difference(batch.held)
+    if earlier is some(attempt) and batch.open_attempt()?.line == attempt.line {
+      awaited = awaited.difference(attempt.bytes)
+    }
+
+    var reader = replay.Reader.new()
+    for line in whole.lines { reader.add_line(line) }
+    totals = describe_totals(reader.replay_since("clinic", date_of("2027-01-04")))
+    (_, awaiting) = totals.cut_text(" Awaiting an answer: ")
+    expect totals.starts_with("Bytes sent: {sent} (")
+    expect (awaiting else "0.\n") == "{awaited.size}.\n"
+  }
 }

@@ -4,7 +4,7 @@ import ./model { Bulk, Model, ModelAttempt, ModelBatch, Step }
 pub data Excerpt {
   start: Int,
   earlier: Model,  // The lines before the start.
-  later: Model,    // The rest, with the server holding what it did at the start.
+  later: Model,    // The rest, going on from what was held and which attempts were open there.
 }
 
 // Returns none if the log has no start.
@@ -34,7 +34,13 @@ fn is_well_formed(step: Step, site: Model) -> Bool {
 fn split(earlier: Model, steps: [Step]) -> Excerpt {
   var later = Model { sizes: earlier.sizes, lines: earlier.lines, next_day: earlier.next_day }
   for number, batch in earlier.batches {
-    later.batches[number] = ModelBatch { size: batch.size, held: batch.held, seen: batch.held }
+    attempts = batch.attempts.filter(attempt => attempt.is_open)
+    later.batches[number] = ModelBatch {
+      size: batch.size,
+      held: batch.held,
+      seen: batch.held,
+      attempts,
+    }
   }
 
   for step in steps { later.step(step) }
