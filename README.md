@@ -94,6 +94,8 @@ batches are left out. If that's every batch, the site's part says `No usable lin
 batch.` For a batch that's carried over:
 
 - Its bytes sent, resent and discarded and its attempts are counted from the start.
+- Its bytes awaiting an answer are those that await one in the whole log, and that their attempt sent from
+  the start on.
 - What's kept, what's progress, which bytes are resent and its verdict go by the whole log. The evidence
   for a verdict says how many earlier attempts it also counts.
 - Its bytes that were kept before the start are among those "that the log doesn't show".

@@ -36,9 +36,10 @@ fn describe_totals(replayed: Replay) -> Text {
   efforts = replayed.covered().efforts.values()
   sent = efforts.sum(effort => effort.sent())
   kept = efforts.sum(effort => i128(effort.kept))
-  discarded = efforts.sum(effort => effort.discarded())
-  awaiting = efforts.sum(effort => i128(effort.awaiting()))
   unlogged = efforts.sum(effort => effort.unlogged)
+  batches = replayed.covered().efforts.keys()
+  discarded = batches.sum(batch => replayed.covered_discarded(batch))
+  awaiting = batches.sum(batch => i128(replayed.covered_awaiting(batch)))
 
   var text = "Bytes sent: {number(sent)} ({number(replayed.covered_total_resent())} resent)"
   if unlogged > 0 { text += ", and {number(unlogged)} that the log doesn't show" }
@@ -60,7 +61,7 @@ fn batch_table(replayed: Replay, batches: [Size], rules: Rules) -> Text {
       number(effort.kept),
       number(effort.sent()),
       number(replayed.covered_resent(batch)),
-      number(effort.discarded()),
+      number(replayed.covered_discarded(batch)),
       number(replayed.covered_attempts(batch).size),
       verdict.judge(replayed.site.efforts[batch], rules).label,
     ])

@@ -168,6 +168,7 @@ test "old progress doesn't count against a batch that has since been confirmed a
 
 // Nothing here ends an attempt but going back, so one is nearly always open at the start.
 type Move = send(Offset, Offset) | ack(Offset)
+type Moves = List<Move> where it.size <= 50  // The log is replayed after each.
 
 fn Move.step(self) -> Step {
   match self {
@@ -178,7 +179,7 @@ fn Move.step(self) -> Step {
 
 test "the bytes that await an answer since a date are the whole log's that were sent since" (
   before: List<Move>,
-  after: List<Move>,
+  after: Moves,
 ) {
   // Batch 1's line is the start.
   var whole = Model.new(:tiny)
@@ -202,7 +203,7 @@ test "the bytes that await an answer since a date are the whole log's that were 
     for line in whole.lines { reader.add_line(line) }
     totals = describe_totals(reader.replay_since("clinic", date_of("2027-01-04")))
     (_, awaiting) = totals.cut_text(" Awaiting an answer: ")
-    expect totals.starts_with("Bytes sent: {sent} (")
+    expect totals.starts_with("Bytes sent: {sent.with_commas()} (")
     expect (awaiting else "0.\n") == "{awaited.size}.\n"
   }
 }

@@ -82,8 +82,8 @@ fn first_used_line(later: [(Size, Entry)], earlier: Site, skipped: [SkippedLine]
   none
 }
 
-// Has the batches that the report covers, its disconnects, and its byte counts apart from the
-// resent.
+// Has the batches that the report covers, its disconnects, and its bytes sent, kept and unlogged.
+// The other counts also depend on the earlier lines, so they have methods of their own.
 pub fn Replay.covered(self) -> read Site {
   if @cut is some(cut) { cut.later } else { @site }
 }
@@ -104,6 +104,25 @@ pub fn Replay.covered_resent(self, batch: BatchNumber) -> Total {
 }
 
 pub fn Replay.covered_total_resent(self) -> Total { @site.resent - (@cut?.earlier.resent else 0) }
+
+// The bytes that await an answer in the whole log, and that their attempt sent from the start on.
+pub fn Replay.covered_awaiting(self, batch: BatchNumber) -> Size {
+  claim if @cut is none { result == @site.efforts[batch].awaiting() }
+
+  // The later lines can't tell when a send goes back over bytes from before the start, so they only
+  // decide this if no attempt has begun since.
+  whole = @site.efforts[batch]
+  has_no_new_attempt = @earlier_effort(batch)?.attempts.size == whole.attempts.size
+  if has_no_new_attempt { @covered().efforts[batch].awaiting() } else { whole.awaiting() }
+}
+
+// Whatever isn't kept and doesn't await an answer was discarded.
+pub fn Replay.covered_discarded(self, batch: BatchNumber) -> Total {
+  claim if @cut is none { result == @site.efforts[batch].discarded() }
+
+  effort = @covered().efforts[batch]
+  effort.discarded() + effort.awaiting() - @covered_awaiting(batch)
+}
 
 // The attempts at a batch that sent anything from the start on.
 pub fn Replay.covered_attempts(self, batch: BatchNumber) -> [Attempt] {
