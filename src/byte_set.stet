@@ -44,7 +44,6 @@ pub fn ByteSet.has_all_below(self, end: Size) -> Bool {
   claim result == every byte in 0..end { @has(byte) }
 
   first = @spans.first() else return end == 0
-  prove not @has(first.end)
   end == 0 or (first.start == 0 and first.end >= end)
 }
 

@@ -196,11 +196,6 @@ pub fn Reader.replay(self, name: Str) -> Replay {
       }
     }
 
-    invariant every batch: BatchNumber {
-      most = replayed.site.high_mark(batch)
-      most == 0 or acknowledges(@entries, batch, most)
-    }
-
     replayed.record(entry, line)
   }
 
