@@ -66,7 +66,7 @@ However near a failure was to that place, it doesn't count if a later attempt re
 left on the server, and the server then kept more.
 
 A STUCK batch is **suspected**, and not the link, if another batch made progress between two of those last
-twelve failures. So it is if that was between any two of its failures, however long ago, and from the first
+twelve failures. Progress between any two of its failures also counts, however long ago, if from the first
 of them on it got no farther, and every failure stopped within `--within` of where it's stuck. A place is
 both bytes sent and bytes kept.
 
@@ -151,6 +151,8 @@ before any have no day. Every event still counts, whatever its date.
   confirmed.
 - A batch that was sent whole, and grows by more than `--within` over the failures that are compared, may
   be "weak link, repeating" and not STUCK.
+- Resending a confirmed batch isn't a failure, so it ends a run of failures. A batch that's resent before
+  every drop is never STUCK or repeating.
 - Very many separate byte ranges in one batch are slow, since the time can grow with the square of their
   number: 200,000 in descending order take about 10 seconds. A million ordinary lines take under one.
 
@@ -175,8 +177,8 @@ Proved, for any log:
   batch is then confirmed only by an acknowledgment of all of its latest size.
 - **Attempts.** A send begins one just when none is open, or when it repeats a byte of the open one. An
   attempt gets farther just when the server keeps more than it ever has, or it sends a new byte of a batch
-  that wasn't sent whole at an earlier size. An acknowledgment fails an attempt just when it drops bytes of
-  the batch that the attempt confirmed.
+  that wasn't sent whole at an earlier size. An acknowledgment fails just one kind of attempt: the one that
+  confirmed a batch of which it drops bytes.
 - **STUCK.** A batch is stuck only if its last three finished attempts (or `--stuck-after`) all failed
   without getting farther. After such a run, an unconfirmed batch is STUCK or "weak link, repeating" as
   the table of verdicts says, unless an open attempt has got farther. Places count as the same if they're
@@ -201,6 +203,7 @@ Only tested:
 - That the lines are applied in order, and that one skipped for its size is still on the list at the end.
 - How many bytes the server dropped, how often a batch's size changed, and on which line.
 - Telling the attempt that confirmed a batch from one that only resent it.
+- That a batch that was sent whole ends up STUCK or repeating, and that a suspected one stays suspected.
 - The number of batches in the backlog, and which are missing from the log.
 - Where the history's rows begin and end, their dates, and their Resent and Disconnects columns.
 - "Slow" against "unfinished", the evidence for each verdict, whether a stuck batch is suspected, and

@@ -1,5 +1,8 @@
 # Reviews
 
+Each review is of the program as it was then. Bugs 1 to 3 have since been fixed, and so have the gaps on a
+growing batch, on blame after twelve failures, and on how current a site is with `--since`.
+
 ## 2027-01-07, at 923cf61
 
 Two bugs, both in `--since`. None was found in the usual report or the worklist.

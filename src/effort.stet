@@ -288,7 +288,8 @@ pub fn Effort.disconnect(edit self) {
 
 // Gives up what the server kept, because the batch has turned up with another size.
 pub fn Effort.abandon(edit self) {
-  claim @kept == 0 and not @has_open_attempt() and @was_sent_whole == old @was_sent_whole
+  claim @kept == 0 and not @has_open_attempt()
+  claim @was_sent_whole == old @was_sent_whole and @confirmed_by == old @confirmed_by
   claim @progress == old @progress and total_resent(@attempts) == total_resent(old @attempts)
 
   @end_attempt(:restarted)
@@ -307,7 +308,7 @@ pub fn Effort.rebuild(edit self, size: Size, line: Size) {
       or (old @size > 0 and every byte in 0..old @size { @ever_sent.has(byte) }))
 
   // The attempts stay as they were, except that an open one ends.
-  claim @attempts.size == old @attempts.size
+  claim @attempts.size == old @attempts.size and @confirmed_by == old @confirmed_by
   claim every at, attempt in old @attempts {
     @attempts[at] == attempt.ended_by(:restarted, old self)
   }
