@@ -1,4 +1,4 @@
-import ./helpers { date_of, replay_of }
+import ./helpers { date_of, reader_of, replay_of }
 import ./model { Bulk, Kept, Model, Offset, Step, Within }
 import ./model_report
 
@@ -167,10 +167,10 @@ test "old progress doesn't count against a batch that has since been confirmed a
 }
 
 // Nothing here ends an attempt but going back, so one is nearly always open at the start.
-type Move = send(Offset, Offset) | ack(Offset)
-type Moves = List<Move> where it.size <= 50  // The log is replayed after each.
+type Exchange = send(Offset, Offset) | ack(Offset)
+type Exchanges = List<Exchange> where it.size <= 50  // The log is replayed after each.
 
-fn Move.step(self) -> Step {
+fn Exchange.step(self) -> Step {
   match self {
     :send(first, last) => :send(0, first, last)
     :ack(kept) => :ack(0, kept)
@@ -178,20 +178,20 @@ fn Move.step(self) -> Step {
 }
 
 test "the bytes that await an answer since a date are the whole log's that were sent since" (
-  before: List<Move>,
-  after: Moves,
+  before: List<Exchange>,
+  after: Exchanges,
 ) {
   // Batch 1's line is the start.
   var whole = Model.new(:tiny)
-  for move in before { whole.step(move.step()) }
+  for exchange in before { whole.step(exchange.step()) }
   earlier = whole.batches.get(0)?.open_attempt()
   whole.step(:date(:monday))
   whole.step(:ack(1, 0))
 
   var sent = 0
-  for move in after {
-    whole.step(move.step())
-    if move is :send(first, last) { sent += (last - first).abs() + 1 }
+  for exchange in after {
+    whole.step(exchange.step())
+    if exchange is :send(first, last) { sent += (last - first).abs() + 1 }
 
     batch = whole.batches[0]
     var awaited = batch.traveling.difference(batch.held)
@@ -199,9 +199,7 @@ test "the bytes that await an answer since a date are the whole log's that were 
       awaited = awaited.difference(attempt.bytes)
     }
 
-    var reader = replay.Reader.new()
-    for line in whole.lines { reader.add_line(line) }
-    totals = describe_totals(reader.replay_since("clinic", date_of("2027-01-04")))
+    totals = describe_totals(reader_of(whole.lines).replay_since("clinic", date_of("2027-01-04")))
     (_, awaiting) = totals.cut_text(" Awaiting an answer: ")
     expect totals.starts_with("Bytes sent: {sent.with_commas()} (")
     expect (awaiting else "0.\n") == "{awaited.size}.\n"

@@ -1,6 +1,7 @@
 // These tests run the real main on a simulated machine.
 import server/scenarios { CommandResult, run_command, start_command }
-import ./model { Bulk, Day, Model, Step, Within }
+import ./helpers { DrawnRules, squeezed_lines }
+import ./model { Bulk, Day, Model, Step }
 import ./model_report
 import ./model_since
 
@@ -37,6 +38,7 @@ test "the overview has a row for each site" with scenarios {
 test "options change what counts as stuck" with scenarios {
   scattered = [90, 50, 40, 30].map(last => "send 1 0-{last}/100\ndisconnect\n").join("")
   with_tool(() => {
+    expect run_command("--stuck-after 3 stuck.log") == run_command("stuck.log")
     expect run_command("--stuck-after 4 stuck.log").stdout.contains("batch 2: unfinished")
     expect run_command("-", input: scattered).stdout.contains("batch 1: weak link, repeating")
     expect run_command("--within 20 -", input: scattered).stdout.contains("batch 1: STUCK")
@@ -74,7 +76,7 @@ test "a site isn't current past a batch whose only line was skipped" with scenar
     scenarios.write_file("damaged.log", concat([damaged, "\nack 2 10/10\n"]))
     result = run_command("damaged.log")
     expect result.exit_code == 1
-    expect result.stdout.lines()[1].words().list().join(" ")
+    expect squeezed_lines(result.stdout)[1]
       == "damaged none 2 1 batch unknown batch 1: not in the log (1 line skipped)"
     expect result.stdout.contains("No usable line mentions batch 1.")
   })
@@ -112,23 +114,15 @@ test "a reader that goes away ends the tool with 141" with scenarios {
   })
 }
 
-test "the whole report agrees with the model" (
-  steps: List<Step>,
-  bulk: Bulk,
-  is_strict: Bool,
-  within: Within?,
-) with scenarios {
+test "the whole report agrees with the model" (steps: List<Step>, bulk: Bulk, drawn: DrawnRules)
+    with scenarios {
   var expected = Model.new(bulk)
   for step in steps { expected.step(step) }
-  rules = Rules { stuck_after: if is_strict { 2 } else { 3 }, within }
 
-  var arguments = "--all"
-  if is_strict { arguments += " --stuck-after 2" }
-  if within is some(bytes) { arguments += " --within {bytes}" }
   with_tool(() => {
-    result = run_command("{arguments} -", input: expected.lines.join("\n"))
-    printed = result.stdout.lines().map(line => line.words().list().join(" "))
-    expect printed.filter(line => line != "") == model_report.render(expected, rules)
+    result = run_command("--all {drawn.options()} -", input: expected.lines.join("\n"))
+    expect squeezed_lines(result.stdout).filter(line => line != "")
+      == model_report.render(expected, drawn.rules())
     expect result.stderr.lines().map(line => "{line.cut_text(": skipped: ").0}")
       == expected.skipped.map(line => "syncs: -:{line}")
     expect result.exit_code == if expected.skipped.is_empty() { 0 } else { 1 }
@@ -509,12 +503,13 @@ test "a worklist needs a date, and can't go with --all or --batch" with scenario
   })
 }
 
-// Runs the worklist for 2027-01-07 on these logs, in order, and then any other arguments.
-fn run_worklist(logs: [(Str, Str)], more: Str = "", input: Str = "") -> CommandResult {
+// Saves these logs, and runs the command on them, in order, and then on any other arguments.
+fn run_on(logs: [(Str, Str)], arguments: Str = "", input: Str = "") -> CommandResult {
   for (name, lines) in logs { scenarios.write_file(name, lines) }
-  names = logs.map(each => each.0).join(" ")
-  run_command("--worklist 2027-01-07 {names} {more}".trim(), input: input)
+  run_command("{logs.map(each => each.0).join(" ")} {arguments}", input: input)
 }
+
+const worklist_option = "--worklist 2027-01-07"
 
 test "a worklist has a row for each site, the furthest behind first" with scenarios {
   lakeside_log = """
@@ -563,7 +558,7 @@ test "a worklist has a row for each site, the furthest behind first" with scenar
     """
 
   with_tool(() => {
-    expect run_worklist(logs) == CommandResult { exit_code: 0, stdout }
+    expect run_on(logs, worklist_option) == CommandResult { exit_code: 0, stdout }
   })
 }
 
@@ -616,7 +611,7 @@ test "a site needs help after three days, and not sooner" with scenarios {
     """
 
   with_tool(() => {
-    expect run_worklist(logs) == CommandResult { exit_code: 0, stdout }
+    expect run_on(logs, worklist_option) == CommandResult { exit_code: 0, stdout }
   })
 }
 
@@ -664,7 +659,7 @@ test "a gap, a rebuild or a drop doesn't hide how long a site has waited" with s
     """
 
   with_tool(() => {
-    expect run_worklist(logs) == CommandResult { exit_code: 0, stdout }
+    expect run_on(logs, worklist_option) == CommandResult { exit_code: 0, stdout }
   })
 }
 
@@ -701,7 +696,7 @@ test "a worklist doesn't believe a wrong clock" with scenarios {
     """
 
   with_tool(() => {
-    expect run_worklist(logs) == CommandResult { exit_code: 0, stdout }
+    expect run_on(logs, worklist_option) == CommandResult { exit_code: 0, stdout }
   })
 }
 
@@ -723,7 +718,7 @@ test "sites whose days behind are unknown head the worklist" with scenarios {
 
   input = [79, 19, 59, 39].map(last => "send 6 0-{last}/100\ndisconnect\n").join("")
   with_tool(() => {
-    expect run_worklist(logs, "-", input) == CommandResult { exit_code: 0, stdout }
+    expect run_on(logs, "{worklist_option} -", input) == CommandResult { exit_code: 0, stdout }
   })
 }
 
@@ -753,14 +748,9 @@ test "a worklist follows --stuck-after, and notes skipped lines" with scenarios 
 
   stderr = "syncs: torn.log:1: skipped: expected send BATCH FIRST-LAST/SIZE\n"
   with_tool(() => {
-    expect run_worklist(logs, "--stuck-after 2") == CommandResult { exit_code: 1, stdout, stderr }
+    expect run_on(logs, "{worklist_option} --stuck-after 2")
+      == CommandResult { exit_code: 1, stdout, stderr }
   })
-}
-
-// Saves these logs, and runs the command on them, in order.
-fn run_on(logs: [(Str, Str)], options: Str) -> CommandResult {
-  for (name, lines) in logs { scenarios.write_file(name, lines) }
-  run_command("{options} {logs.map(each => each.0).join(" ")}")
 }
 
 test "--since leaves out the lines before its start" with scenarios {
@@ -1008,7 +998,7 @@ test "the start's line number has no commas" with scenarios {
 // semicolons.
 fn report_since(lines: Str, options: Str = "--all") -> List<Text> {
   result = run_command("--since 2027-01-01 {options} -", input: lines.replace(";", "\n"))
-  result.stdout.lines().map(line => line.words().list().join(" "))
+  squeezed_lines(result.stdout)
 }
 
 test "--since doesn't carry a site past a batch that got stuck before the start" with scenarios {
@@ -1108,7 +1098,7 @@ test "a size from before the start still decides which lines are skipped" with s
     expect result.exit_code == 1 and result.stderr == run_command("-", input: input).stderr
     expect result.stdout.contains("batch 1: unfinished (1 line skipped)")
     expect result.stdout.contains("Since 2027-01-01, from line 2.")
-    expect result.stdout.lines().last()?.words().list().join(" ") == "line 3 none 0 0 1 6 1 #"
+    expect squeezed_lines(result.stdout).last() == "line 3 none 0 0 1 6 1 #"
   })
 }
 
@@ -1132,8 +1122,7 @@ test "the report since a date agrees with the model" (
   after: List<Step>,
   is_orderly: Bool,
   bulk: Bulk,
-  is_strict: Bool,
-  within: Within?,
+  drawn: DrawnRules,
 ) with scenarios {
   steps = if is_orderly {
     before.filter(step => names_batch_0(step))
@@ -1145,17 +1134,14 @@ test "the report since a date agrees with the model" (
 
   var whole = Model.new(bulk)
   for step in steps { whole.step(step) }
-  rules = Rules { stuck_after: if is_strict { 2 } else { 3 }, within }
   found = model_since.excerpt(bulk, steps, day.label)
 
-  var arguments = "--all --stuck-after {rules.stuck_after}"
-  if within is some(bytes) { arguments += " --within {bytes}" }
+  arguments = "--all {drawn.options()}"
   with_tool(() => {
     usual = run_command("{arguments} -", input: whole.lines.join("\n"))
     result = run_command("--since {day.label} {arguments} -", input: whole.lines.join("\n"))
-    printed = result.stdout.lines().map(line => line.words().list().join(" "))
-    expect printed.filter(line => line != "")
-      == model_report.render_since(whole, found, day.label, rules)
+    expect squeezed_lines(result.stdout).filter(line => line != "")
+      == model_report.render_since(whole, found, day.label, drawn.rules())
     expect result.stdout.lines()[..2] == usual.stdout.lines()[..2]
     expect result.stderr == usual.stderr and result.exit_code == usual.exit_code
   })
@@ -1235,7 +1221,7 @@ test "old progress counts against a batch only if it has failed at one place sin
     """
 
   with_tool(() => {
-    expect run_worklist([("blurred.log", blurred[..]), ("outage.log", outage[..])])
+    expect run_on([("blurred.log", blurred[..]), ("outage.log", outage[..])], worklist_option)
       == CommandResult { exit_code: 0, stdout }
   })
 }
@@ -1337,7 +1323,7 @@ test "nobody is told to wait for a batch that grows by more than --within" with 
     """
 
   with_tool(() => {
-    expect run_worklist([("growing.log", rounds.join("")[..])])
+    expect run_on([("growing.log", rounds.join("")[..])], worklist_option)
       == CommandResult { exit_code: 0, stdout }
     expect run_command("growing.log").stdout.contains("batch 1: weak link, repeating")
   })
@@ -1408,10 +1394,10 @@ test "nobody is told to wait for a batch that the server keeps dropping" with sc
 
   dropped = confirmed_and_dropped.repeat(each(4, 50))
   with_tool(() => {
-    expect run_worklist([
-      ("dropped.log", dropped[..]),
-      ("thrice.log", confirmed_and_dropped.repeat(3)[..]),
-    ]) == CommandResult { exit_code: 0, stdout }
+    expect run_on(
+      [("dropped.log", dropped[..]), ("thrice.log", confirmed_and_dropped.repeat(3)[..])],
+      worklist_option,
+    ) == CommandResult { exit_code: 0, stdout }
     expect run_command("dropped.log").stdout.contains("batch 1: STUCK")
   })
 }

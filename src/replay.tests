@@ -1,10 +1,9 @@
-import ./model { Bulk, Model, Step, Within }
+import ./helpers { DrawnRules, reader_of }
+import ./model { Bulk, Model, Step }
 import ./verdict { Rules }
 
 fn compare(expected: Model, rules: Rules) {
-  var reader = Reader.new()
-  for line in expected.lines { reader.add_line(line) }
-  replayed = reader.replay("clinic")
+  replayed = reader_of(expected.lines).replay("clinic")
   expect replayed.skipped.map(each => Int(each.line)) == expected.skipped
 
   state = replayed.site
@@ -29,42 +28,39 @@ fn compare(expected: Model, rules: Rules) {
 test "a replay agrees with the model after every step" (
   steps: List<Step>,
   bulk: Bulk,
-  is_strict: Bool,
-  within: Within?,
+  drawn: DrawnRules,
 ) {
   var expected = Model.new(bulk)
   for step in steps {
     expected.step(step)
-    compare(expected, Rules { stuck_after: if is_strict { 2 } else { 3 }, within })
+    compare(expected, drawn.rules())
   }
 }
 
 // With just one batch, it's often confirmed, resent, dropped and rebuilt in the same log.
-table Move   | step: Step {
-  send       | :send(0, 0, 3)
-  confirm    | :confirm(0)
-  drop       | :ack(0, 0)
-  drop_one   | :ack(0, 3)
-  disconnect | :disconnect
-  shrink     | :resize(0, :tiny)
-  grow       | :resize(0, :medium)
+table OneBatchStep | step: Step {
+  send             | :send(0, 0, 3)
+  confirm          | :confirm(0)
+  drop             | :ack(0, 0)
+  drop_one         | :ack(0, 3)
+  disconnect       | :disconnect
+  shrink           | :resize(0, :tiny)
+  grow             | :resize(0, :medium)
 }
 
 test "a batch that's confirmed and dropped agrees with the model after every step" (
-  moves: List<Move>,
+  steps: List<OneBatchStep>,
 ) {
   var expected = Model.new(:tiny)
-  for move in moves {
-    expected.step(move.step)
+  for each in steps {
+    expected.step(each.step)
     compare(expected, Rules { stuck_after: 2 })
   }
 }
 
 test "a site isn't current through a batch that turns out to have another size" {
-  var reader = Reader.new()
   contradiction = each("ack 7 300/1000", "send 7 100-499/1000")
-  for line in ["ack 6 5/5", "ack 7 100/100", contradiction, "ack 8 5/5"] { reader.add_line(line) }
-  replayed = reader.replay("clinic")
+  replayed = reader_of(["ack 6 5/5", "ack 7 100/100", contradiction, "ack 8 5/5"]).replay("clinic")
   expect replayed.site.current_through() == 6
   expect replayed.site.progress == 110 and replayed.skipped.size == 1
 }

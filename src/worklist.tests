@@ -1,5 +1,5 @@
-import ./helpers { date_of, replay_of }
-import ./model { Bulk, Day, Kept, Model, Step, Within }
+import ./helpers { DrawnRules, date_of, reader_of, replay_of, squeezed_lines }
+import ./model { Bulk, Day, Kept, Model, Step }
 import ./model_worklist
 
 const today = date_of("2027-01-07")
@@ -7,7 +7,7 @@ const today = date_of("2027-01-07")
 // The worklist's rows for these logs, with no names and no alignment.
 fn rows_of(logs: [Str]) -> List<Text> {
   printed = render(logs.map(lines => replay_of(lines)), Rules {}, today)
-  printed.lines()[1..].map(line => line.words().list()[1..].join(" "))
+  squeezed_lines(printed)[1..].map(line => "{line.trim_prefix("clinic ")}")
 }
 
 test "unknown days behind come first, then the most days, the most batches and the order given" {
@@ -70,17 +70,15 @@ test "a worklist agrees with the model after every step, on each of twelve days"
   opening: Opening,
   steps: List<(Day?, Step)>,
   bulk: Bulk,
-  is_strict: Bool,
-  within: Within?,
+  drawn: DrawnRules,
 ) {
-  rules = Rules { stuck_after: if is_strict { 2 } else { 3 }, within }
   var expected = Model.new(bulk)
   if opening.has_date { expected.step(:date(:monday)) }
   if opening.has_batch { expected.step(:ack(0, 1)) }
   for (day, step) in steps {
     if day is some(given) { expected.step(:date(given)) }
     expected.step(step)
-    compare(expected, rules)
+    compare(expected, drawn.rules())
   }
 }
 
@@ -104,23 +102,17 @@ test "a longer log never has a site fewer days behind on the same batch" (
   for (day, step) in steps {
     if day is some(given) { written.step(:date(given)) }
     written.step(step)
-    replayed = replay_model(written)
+    replayed = reader_of(written.lines).replay("clinic")
     batch = replayed.site.waiting_on() else continue
     behind = days_behind(replayed.site, Calendar.new(replayed.history, today))
     expect first_answers.get_or_insert(batch, behind) == behind
   }
 }
 
-fn replay_model(written: Model) -> Replay {
-  var reader = replay.Reader.new()
-  for line in written.lines { reader.add_line(line) }
-  reader.replay("clinic")
-}
-
 fn compare(expected: Model, rules: Rules) {
-  replays = [replay_model(expected)]
+  replays = [reader_of(expected.lines).replay("clinic")]
   for date in date_of("2027-01-04").through(date_of("2027-01-15")) {
-    printed = render(replays, rules, date).lines()[1].words().list().join(" ")
+    printed = squeezed_lines(render(replays, rules, date))[1]
     expect printed == "clinic {model_worklist.row(expected, rules, date)}"
   }
 }
