@@ -38,3 +38,15 @@ pub fn DrawnRules.options(self) -> Text {
   if @within is some(bytes) { options += " --within {bytes}" }
   options
 }
+
+// One attempt at batch 1, which has 1,000 bytes. It sends from byte 0 to `last`, and gets no
+// answer.
+pub fn failure_at(last: Int) -> Text { "2027-01-07 send 1 0-{last}/1000\ndisconnect\n" }
+
+pub const confirmed_and_dropped = """
+  2027-01-07 send 1 0-999/1000
+  ack 1 1000/1000
+  disconnect
+  ack 1 0/1000
+
+  """
