@@ -65,10 +65,51 @@ test "options choose what's listed" with scenarios {
   })
 }
 
+test "the report has the last 14 rows of a long history, and scales its bars" with scenarios {
+  var input = ""
+  for day in 1..=16 {
+    batch = if day == 16 { 56 } else { day }
+    input += "2027-01-{day.zero_pad(2)} send {batch} 0-9/10\nack {batch} 10/10\n"
+  }
+
+  expected = """
+    Site   Current through  Newest  Backlog     Last heard  Status
+    stdin               15      56  40 batches  2027-01-16  batches 16 to 55: not in the log
+
+    == stdin ==
+    The log covers batches 1 to 56, with 0 disconnects.
+    No usable line mentions batches 16 to 55.
+    Bytes sent: 160 (0 resent). Kept: 160. Discarded: 0.
+
+    Backlog history (the last 14 of 16 rows, and --all has the rest)
+    When        Current through  Progress  Resent  Disconnects  Bytes left  Backlog
+    2027-01-03                3        10       0            0           0        0
+    2027-01-04                4        10       0            0           0        0
+    2027-01-05                5        10       0            0           0        0
+    2027-01-06                6        10       0            0           0        0
+    2027-01-07                7        10       0            0           0        0
+    2027-01-08                8        10       0            0           0        0
+    2027-01-09                9        10       0            0           0        0
+    2027-01-10               10        10       0            0           0        0
+    2027-01-11               11        10       0            0           0        0
+    2027-01-12               12        10       0            0           0        0
+    2027-01-13               13        10       0            0           0        0
+    2027-01-14               14        10       0            0           0        0
+    2027-01-15               15        10       0            0           0        0
+    2027-01-16               15        10       0            0           0       40  ####################
+
+    """
+
+  expect_report("-", input, expected)
+}
+
 test "a missing log or a wrong option gives no report" with scenarios {
   with_tool(() => {
     expect run_command("fine.log x")
       == CommandResult { exit_code: 2, stderr: "syncs: \"x\": no such file or folder\n" }
+
+    absent = run_on([("fine.log", "ack 1 5/5\n")], "absent.log")
+    expect absent.exit_code == 2 and absent.stdout == "" and absent.stderr.contains("absent.log")
 
     for arguments in ["", "--stuck-after 1 fine.log", "--within=-1 fine.log"] {
       result = run_command(arguments)

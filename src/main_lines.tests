@@ -1,7 +1,7 @@
 // Runs the command on logs with other line ends, times of day and lines that can't be used.
 import server/scenarios { CommandResult, run_command }
 import ./helpers { squeezed_lines }
-import ./main { expect_report, hilltop, with_tool }
+import ./main { expect_report, hilltop, run_on, with_tool }
 
 test "a carriage return alone ends a line, and its comment" with scenarios {
   expected = """
@@ -154,6 +154,43 @@ test "a line that contradicts a confirmed batch holds the site back, until it's 
     expect result.stderr
       == "syncs: -:2: skipped: batch 1 had a size of 100 until this line, so it's no longer confirmed\n"
     expect run_command("-", input: disputed + "ack 1 100/100").stdout.contains("all confirmed")
+  })
+}
+
+test "a skipped line that unconfirms a batch is dated in the history" with scenarios {
+  lines = """
+    2027-01-04 send 7 0-99/100
+    ack 7 100/100
+    send 8 0-49/50
+    ack 8 50/50
+    2027-01-05 ack 8 300/500
+
+    """
+
+  expected = """
+    Site          Current through  Newest  Backlog  Last heard  Status
+    north/clinic                7       8  1 batch  2027-01-05  batch 8: unfinished (1 line skipped)
+
+    == north/clinic ==
+    The log covers batches 7 to 8, with 0 disconnects.
+    Bytes sent: 150 (0 resent). Kept: 100. Discarded: 50.
+
+    Batch  Size  Kept  Sent  Resent  Discarded  Attempts  Verdict
+        8    50     0    50       0         50         1  unfinished
+
+    Batch 8 is unfinished, and it's too early to say why.
+
+    Backlog history
+    When        Current through  Progress  Resent  Disconnects  Bytes left  Backlog
+    2027-01-04                8       150       0            0           0        0
+    2027-01-05                7         0       0            0          50        1  #
+
+    """
+
+  with_tool(() => {
+    result = run_on([("north/clinic.log", lines)])
+    expect result.exit_code == 1 and result.stdout == expected
+    expect result.stderr.starts_with("syncs: north/clinic.log:5: skipped")
   })
 }
 

@@ -430,10 +430,95 @@ test "failures on both sides of the start make a batch stuck" with scenarios {
   })
 }
 
+test "progress before the start still makes a stuck batch suspected" with scenarios {
+  input = """
+    2026-12-29 send 41 0-9/10
+    ack 41 10/10
+    send 42 0-499/900
+    ack 42 300/900
+    disconnect
+    2026-12-30 send 42 300-499/900
+    disconnect
+    send 43 0-19/20
+    ack 43 20/20
+    2027-01-02 send 42 300-499/900
+    disconnect
+    2027-01-03 send 42 300-499/900
+    disconnect
+
+    """
+
+  expected = """
+    Site   Current through  Newest  Backlog  Last heard  Status
+    stdin               41      43  1 batch  2027-01-03  batch 42: STUCK
+
+    == stdin ==
+    Since 2027-01-01, from line 10.
+    The log covers batches 42 to 43, with 2 disconnects.
+    Bytes sent: 400 (400 resent), and 300 that the log doesn't show. Kept: 300. Discarded: 400.
+
+    Batch  Size  Kept  Sent  Resent  Discarded  Attempts  Verdict
+       42   900   300   400     400        400         2  STUCK
+
+    Batch 42 is stuck at byte 500, with 300 kept.
+      Since line 6, 3 attempts have failed without getting any farther.
+      3 of the last 3 broke off there, and none got past it.
+      Other batches made progress meanwhile, so suspect this batch and not the link.
+      This verdict also counts 2 attempts before line 10.
+
+    Backlog history
+    When        Current through  Progress  Resent  Disconnects  Bytes left  Backlog
+    2027-01-02               41         0     200            1         600        1  #
+    2027-01-03               41         0     200            1         600        1  #
+
+    """
+
+  expect_report("--since 2027-01-01 --all -", input, expected)
+}
+
 test "an attempt that goes on past the start is listed whole" with scenarios {
   with_tool(() => {
     report = report_since("send 1 0-4/9; 2027-01-01 send 1 5-7/9", "--batch 1")
     expect report[7] == "1 0 8 8 0 0 yes still open"
+  })
+}
+
+test "--batch leaves out earlier attempts, and a batch that was confirmed earlier" with scenarios {
+  midnight = """
+    2026-12-31 send 1 0-99/900
+    disconnect
+    send 1 0-299/900
+    ack 1 200/900
+    2027-01-01 send 1 300-599/900
+    ack 1 500/900
+
+    """
+
+  done = "2026-12-31 send 1 0-9/10\nack 1 10/10\n2027-01-01 send 2 0-9/10\nack 2 10/10\n"
+  stdout = """
+    Site      Current through  Newest  Backlog    Last heard  Status
+    midnight             none       1  1 batch    2027-01-01  batch 1: weak link, slow
+    done                    2       2  0 batches  2027-01-01  all confirmed
+
+    == midnight ==
+    Since 2027-01-01, from line 5.
+    Batch 1 has 900 bytes.
+    Line  From   To  Sent  Resent  Kept  Farther  End
+       3     0  600   600     100   500  yes      still open
+
+    Batch 1 is slow, as on a weak link.
+      2 of its 2 attempts got farther than any before.
+      This verdict also counts 1 attempt before line 5.
+
+    == done ==
+    Since 2027-01-01, from line 3.
+    No usable line mentions batch 1.
+
+    """
+
+  with_tool(() => {
+    expect run_on([("midnight.log", midnight), ("done.log", done)], "--since 2027-01-01 --batch 1")
+      == CommandResult { exit_code: 0, stdout }
   })
 }
 
