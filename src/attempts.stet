@@ -8,11 +8,9 @@ import ./verdict { Rules }
 import ./wording { bytes, number }
 
 pub fn render(replayed: Replay, batch: BatchNumber, rules: Rules) -> Text {
-  effort =
-    replayed.covered().efforts.get(batch) else return "No usable line mentions batch {batch}.\n"
-  text =
-    "Batch {batch} has {bytes(effort.size)}.\n" + attempt_table(replayed.covered_attempts(batch))
-  text + "\n" + details.explain(replayed, batch, rules).join("\n  ") + "\n"
+  covered = replayed.covered_batch(batch) else return "No usable line mentions batch {batch}.\n"
+  text = "Batch {batch} has {bytes(covered.size)}.\n" + attempt_table(covered.attempts)
+  text + "\n" + details.explain(replayed, covered, rules).join("\n  ") + "\n"
 }
 
 fn attempt_table(attempts: [Attempt]) -> Text {

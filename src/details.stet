@@ -1,69 +1,66 @@
 // A site's part of the report: where its bytes went, and what's wrong with each unconfirmed batch.
 import unicode
 import ./effort { Effort }
-import ./replay { Replay }
+import ./replay { Coverage, CoveredBatch, Replay }
 import ./site { Site }
 import ./verdict { Rules }
 import ./wording { bytes, number }
 
-pub fn render(replayed: Replay, rules: Rules, lists_all: Bool) -> Text {
+pub fn render(replayed: Replay, covered: Coverage, rules: Rules, lists_all: Bool) -> Text {
   state = replayed.site
-  covered = replayed.covered()
   newest = state.newest_batch else return "No usable line mentions a batch.\n"
-  if replayed.first_covered() > newest { return "No usable line from there on mentions a batch.\n" }
+  if covered.first_batch > newest { return "No usable line from there on mentions a batch.\n" }
 
-  var text = "The log covers {wording.batch_run(replayed.first_covered(), newest)}"
+  var text = "The log covers {wording.batch_run(covered.first_batch, newest)}"
   text += ", with {covered.disconnects.with_noun("disconnect", "disconnects")}.\n"
   for (first, last) in state.missing_batches() {
     text += "No usable line mentions {wording.batch_run(first, last)}.\n"
   }
 
-  text += describe_totals(replayed)
-  listed =
-    covered.efforts.keys().filter(batch => lists_all or not state.is_confirmed(batch)).sorted()
+  text += describe_totals(covered.batches)
+  var listed = covered.batches.filter(batch => lists_all or not state.is_confirmed(batch.number))
   if listed.is_empty() { return text }
 
-  text += "\n" + batch_table(replayed, listed, rules)
+  listed.sort_by_int(batch => batch.number)
+  text += "\n" + batch_table(state, listed, rules)
   for batch in listed {
-    if state.is_confirmed(batch) { continue }
+    if state.is_confirmed(batch.number) { continue }
     text += "\n" + explain(replayed, batch, rules).join("\n  ") + "\n"
   }
 
   text
 }
 
-fn describe_totals(replayed: Replay) -> Text {
-  efforts = replayed.covered().efforts.values()
-  sent = efforts.sum(effort => effort.sent())
-  kept = efforts.sum(effort => i128(effort.kept))
-  unlogged = efforts.sum(effort => effort.unlogged)
-  batches = replayed.covered().efforts.keys()
-  discarded = batches.sum(batch => replayed.covered_discarded(batch))
-  awaiting = batches.sum(batch => i128(replayed.covered_awaiting(batch)))
+fn describe_totals(batches: [CoveredBatch]) -> Text {
+  sent = batches.sum(batch => batch.sent)
+  resent = batches.sum(batch => batch.resent)
+  unlogged = batches.sum(batch => batch.unlogged)
+  kept = batches.sum(batch => i128(batch.kept))
+  discarded = batches.sum(batch => batch.discarded)
+  awaiting = batches.sum(batch => i128(batch.awaiting))
 
-  var text = "Bytes sent: {number(sent)} ({number(replayed.covered_total_resent())} resent)"
+  var text = "Bytes sent: {number(sent)} ({number(resent)} resent)"
   if unlogged > 0 { text += ", and {number(unlogged)} that the log doesn't show" }
   text += ". Kept: {number(kept)}. Discarded: {number(discarded)}."
   if awaiting > 0 { text += " Awaiting an answer: {number(awaiting)}." }
   text + "\n"
 }
 
-fn batch_table(replayed: Replay, batches: [Size], rules: Rules) -> Text {
+fn batch_table(state: Site, batches: [CoveredBatch], rules: Rules) -> Text {
   var rows: List<List<Text>> = [
     ["Batch", "Size", "Kept", "Sent", "Resent", "Discarded", "Attempts", "Verdict"],
   ]
 
   for batch in batches {
-    effort = replayed.covered().efforts[batch]
     rows.push([
-      "{batch}",
-      number(effort.size),
-      number(effort.kept),
-      number(effort.sent()),
-      number(replayed.covered_resent(batch)),
-      number(replayed.covered_discarded(batch)),
-      number(replayed.covered_attempts(batch).size),
-      verdict.judge(replayed.site.efforts[batch], rules).label,
+      "{batch.number}",
+      number(batch.size),
+      number(batch.kept),
+      number(batch.sent),
+      number(batch.resent),
+      number(batch.discarded),
+      number(batch.attempts.size),
+      verdict.judge(state.efforts[batch.number], rules).label,
     ])
   }
 
@@ -71,7 +68,8 @@ fn batch_table(replayed: Replay, batches: [Size], rules: Rules) -> Text {
 }
 
 // Gives the evidence for a batch's verdict, a sentence to a line.
-pub fn explain(replayed: Replay, batch: Size, rules: Rules) -> List<Text> {
+pub fn explain(replayed: Replay, covered: CoveredBatch, rules: Rules) -> List<Text> {
+  batch = covered.number
   effort = replayed.site.efforts[batch]
   var lines = match verdict.judge(effort, rules) {
     :confirmed => ["Batch {batch} is confirmed."]
@@ -81,7 +79,7 @@ pub fn explain(replayed: Replay, batch: Size, rules: Rules) -> List<Text> {
     :stuck => explain_stuck(replayed.site, batch, effort, rules)
   }
 
-  left_out = effort.attempts.size - replayed.covered_attempts(batch).size
+  left_out = effort.attempts.size - covered.attempts.size
   if left_out > 0 and not effort.is_confirmed() and replayed.start is some(start) {
     lines.push(
       "This verdict also counts {left_out.with_noun("attempt", "attempts")} before line {start}."

@@ -2,14 +2,17 @@ import ./helpers { date_of, reader_of, replay_of }
 import ./model { Bulk, Kept, Model, Offset, Step, Within }
 import ./model_report
 
-fn explanation(lines: Str) -> List<Text> { explain(replay_of(lines), 1, Rules {}) }
+fn explanation(lines: Str) -> List<Text> {
+  replayed = replay_of(lines)
+  explain(replayed, replayed.covered_batch(1) else panic("the log has batch 1"), Rules {})
+}
 
 test "the totals add up, and only unconfirmed batches are listed" {
   replayed = replay_of(
     "ack 1 900/900; send 3 0-1999/5000; ack 3 1500/5000; disconnect; " + "send 3 1500-2499/5000"
   )
 
-  expect render(replayed, Rules {}, false) == """
+  expect render(replayed, replayed.coverage(), Rules {}, false) == """
     The log covers batches 1 to 3, with 1 disconnect.
     No usable line mentions batch 2.
     Bytes sent: 3,000 (500 resent), and 900 that the log doesn't show. Kept: 2,400. Discarded: 500. Awaiting an answer: 1,000.
@@ -22,13 +25,14 @@ test "the totals add up, and only unconfirmed batches are listed" {
 
     """
 
-  expect render(replayed, Rules {}, true)
+  expect render(replayed, replayed.coverage(), Rules {}, true)
     .contains("    1    900    900      0       0          0         0  confirmed\n")
 }
 
 test "all of a batch's old version is discarded" {
   replayed = replay_of("send 1 0-9/20; ack 1 6/20; send 1 0-7/8; ack 1 8/8")
-  expect describe_totals(replayed) == "Bytes sent: 18 (8 resent). Kept: 8. Discarded: 10.\n"
+  expect describe_totals(replayed.coverage().batches)
+    == "Bytes sent: 18 (8 resent). Kept: 8. Discarded: 10.\n"
 }
 
 test "a stuck batch says where, and whether the link carried anything else" {
@@ -199,7 +203,8 @@ test "the bytes that await an answer since a date are the whole log's that were 
       awaited = awaited.difference(attempt.bytes)
     }
 
-    totals = describe_totals(reader_of(whole.lines).replay_since("clinic", date_of("2027-01-04")))
+    replayed = reader_of(whole.lines).replay_since("clinic", date_of("2027-01-04"))
+    totals = describe_totals(replayed.coverage().batches)
     (_, awaiting) = totals.cut_text(" Awaiting an answer: ")
     expect totals.starts_with("Bytes sent: {sent.with_commas()} (")
     expect (awaiting else "0.\n") == "{awaited.size}.\n"

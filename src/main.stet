@@ -79,7 +79,8 @@ fn render(replays: [Replay], options: Options) -> Text {
     report += if options.batch is some(batch) {
       attempts.render(each, batch, rules)
     } else {
-      details.render(each, rules, options.all) + each.covered_history().render(options.all)
+      covered = each.coverage()
+      details.render(each, covered, rules, options.all) + covered.history.render(options.all)
     }
   }
 

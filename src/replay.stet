@@ -1,5 +1,5 @@
 // Turns the lines of one site's log into all that's known about that site.
-part since
+part since, coverage
 
 import time
 import ./effort { Attempt, Effort, Total }

@@ -31,11 +31,8 @@ pub fn Reader.replay_since(self, name: Str, since: time.Date) -> Replay {
   claim identical(result.site, @replay(name).site) and result.history == @replay(name).history
   claim result.name == @replay(name).name and result.skipped == @replay(name).skipped
 
-  // With nothing before the start, or no start, nothing is left out.
-  claim if result.start is none or is_dated_from(@entries[0].1, since) {
-    identical(result.covered(), @replay(name).site)
-      and result.covered_history() == @replay(name).history
-  }
+  // With nothing before the start, or no start, there's no cut, so the coverage leaves nothing out.
+  claim if result.start is none or is_dated_from(@entries[0].1, since) { result.cut is none }
 
   // Leaving lines out never carries a site past a batch that the whole log doesn't confirm.
   claim if result.site.current_through() is some(last) {
@@ -80,60 +77,4 @@ fn first_used_line(later: [(Size, Entry)], earlier: Site, skipped: [SkippedLine]
   }
 
   none
-}
-
-// Has the batches that the report covers, its disconnects, and its bytes sent, kept and unlogged.
-// The other counts also depend on the earlier lines, so they have methods of their own.
-pub fn Replay.covered(self) -> read Site {
-  if @cut is some(cut) { cut.later } else { @site }
-}
-
-pub fn Replay.covered_history(self) -> read History {
-  if @cut is some(cut) { cut.history } else { @history }
-}
-
-pub fn Replay.first_covered(self) -> Int {
-  cut = @cut else return @site.first_batch()
-  if cut.later.newest_batch is none { return cut.earlier.first_gap() }
-  min(cut.earlier.first_gap(), cut.later.first_batch())
-}
-
-// A byte is resent even if it was first sent before the start.
-pub fn Replay.covered_resent(self, batch: BatchNumber) -> Total {
-  @site.efforts[batch].resent() - (@earlier_effort(batch)?.resent() else 0)
-}
-
-pub fn Replay.covered_total_resent(self) -> Total { @site.resent - (@cut?.earlier.resent else 0) }
-
-// The bytes that await an answer in the whole log, and that their attempt sent from the start on.
-pub fn Replay.covered_awaiting(self, batch: BatchNumber) -> Size {
-  claim if @cut is none { result == @site.efforts[batch].awaiting() }
-
-  // The later lines can't tell when a send goes back over bytes from before the start, so they only
-  // decide this if no attempt has begun since.
-  whole = @site.efforts[batch]
-  has_no_new_attempt = @earlier_effort(batch)?.attempts.size == whole.attempts.size
-  if has_no_new_attempt { @covered().efforts[batch].awaiting() } else { whole.awaiting() }
-}
-
-// Whatever isn't kept and doesn't await an answer was discarded.
-pub fn Replay.covered_discarded(self, batch: BatchNumber) -> Total {
-  claim if @cut is none { result == @site.efforts[batch].discarded() }
-
-  effort = @covered().efforts[batch]
-  effort.discarded() + effort.awaiting() - @covered_awaiting(batch)
-}
-
-// The attempts at a batch that sent anything from the start on.
-pub fn Replay.covered_attempts(self, batch: BatchNumber) -> [Attempt] {
-  attempts = @site.efforts[batch].attempts
-  earlier = @earlier_effort(batch) else return attempts
-  count = earlier.attempts.size
-  has_gone_on = earlier.attempts.last() is some(last) and attempts[count - 1].sent > last.sent
-  attempts[count - Int(has_gone_on)..]
-}
-
-fn Replay.earlier_effort(self, batch: BatchNumber) -> read Effort? {
-  cut = try @cut
-  cut.earlier.efforts.get(batch)
 }
