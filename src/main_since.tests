@@ -392,6 +392,14 @@ test "a missing batch isn't left out, even if no later line mentions a batch" wi
   })
 }
 
+test "the batches that are covered begin at the whole log's first, if a later line names it"
+    with scenarios {
+  with_tool(() => {
+    report = report_since("ack 5 5/5; 2027-01-02 ack 6 5/5; {each("send 3 0-", "ack 3 5/5")}")
+    expect report[5] == "The log covers batches 3 to 6, with 0 disconnects."
+  })
+}
+
 test "a batch that was confirmed before the start isn't missing" with scenarios {
   with_tool(() => {
     expect report_since("ack 1 0/5; ack 2 5/5; 2027-01-01 ack 1 5/5; ack 3 5/5")[1]

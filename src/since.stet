@@ -13,10 +13,6 @@ spec fn is_dated_from(entry: Entry, since: time.Date) -> Bool {
   entry.date is some(date) and not (date < since)
 }
 
-spec fn is_ever_confirmed(entries: [(Size, Entry)], batch: Int) -> Bool {
-  any size: Int { ends_confirmed(entries, batch, size) }
-}
-
 pub fn Reader.replay_since(self, name: Str, since: time.Date) -> Replay {
   // The start is the first entry that's dated `since` or later, if there is one.
   claim (result.start is none) == every each in @entries { not is_dated_from(each.1, since) }
@@ -34,28 +30,39 @@ pub fn Reader.replay_since(self, name: Str, since: time.Date) -> Replay {
   // With nothing before the start, or no start, there's no cut, so the coverage leaves nothing out.
   claim if result.start is none or is_dated_from(@entries[0].1, since) { result.cut is none }
 
-  // Leaving lines out never carries a site past a batch that the whole log doesn't confirm.
-  claim if result.site.current_through() is some(last) {
-    every batch in (@lowest_batch() else 0)..=last { is_ever_confirmed(@entries, batch) }
-  }
-
   whole = @replay(name)
   at = @find_start(since) else return whole
   start = @entries[at].0
   if at == 0 { return Replay { ..whole, start } }
 
-  before = Reader { entries: @entries[..at], salvaged: [whole.site.first_batch()] }
-  earlier = before.replay(name)
-  after = Reader { entries: carried_over(earlier.site, @entries[at..], start) + @entries[at..] }
-  later = after.replay(name)
-  first_line = first_used_line(@entries[at..], earlier.site, whole.skipped) else start
-  rows = whole.history.since(first_line, earlier.site)
-  Replay { ..whole, start, cut: Cut { earlier: earlier.site, later: later.site, history: rows } }
+  cut = Cut.new(whole, @entries[..at], @entries[at..], start)
+  Replay { ..whole, start, cut }
 }
 
 // The position of the first entry that's dated `since` or later.
 fn Reader.find_start(self, since: time.Date) -> Int? {
   @entries.find_where(((_, entry)) => entry.date is some(date) and date >= since)
+}
+
+// Takes the whole log's replay, and its entries on each side of the start.
+fn Cut.new(whole: Replay, before: [(Size, Entry)], after: [(Size, Entry)], start: Size) -> Cut {
+  earlier = replay_part(before, whole.site.first_batch())
+  later = replay_part(carried_over(earlier, after, start) + after, whole.site.first_batch())
+  first_line = first_used_line(after, earlier, whole.skipped) else start
+  rows = whole.history.since(first_line, earlier)
+  Cut { earlier, later, history: rows }
+}
+
+// The site that part of a log leaves. It needs the whole log's first batch, since a site isn't
+// current past a batch that only the rest of the log names.
+fn replay_part(entries: [(Size, Entry)], first_batch: BatchNumber) -> Site {
+  require every each in entries {
+    if each.1.event.batch() is some(batch) { batch >= first_batch }
+  }
+
+  var replayed = Replay { name: "", site: Site.new(first_batch), skipped: [] }
+  for (line, entry) in entries { replayed.record(entry, line) }
+  replayed.site
 }
 
 // An acknowledgment of what's kept, for each earlier batch that's unconfirmed or is named again.
