@@ -1,4 +1,5 @@
-// A site's part of the report: where its bytes went, and what's wrong with each unconfirmed batch.
+// A site's part of the report: where its bytes went, what's wrong with each unconfirmed batch, and
+// its history.
 import unicode
 import ./effort { Effort }
 import ./replay { Coverage, CoveredBatch, Replay }
@@ -6,7 +7,18 @@ import ./site { Site }
 import ./verdict { Rules }
 import ./wording { bytes, number }
 
-pub fn render(replayed: Replay, covered: Coverage, rules: Rules, lists_all: Bool) -> Text {
+pub fn render(replayed: Replay, rules: Rules, lists_all: Bool) -> Text {
+  covered = replayed.coverage()
+  history = covered.history.render(lists_all)
+  describe_batches(replayed, covered, rules, lists_all) + history
+}
+
+fn describe_batches(
+  replayed: Replay,
+  take covered: Coverage,
+  rules: Rules,
+  lists_all: Bool,
+) -> Text {
   state = replayed.site
   newest = state.newest_batch else return "No usable line mentions a batch.\n"
   if covered.first_batch > newest { return "No usable line from there on mentions a batch.\n" }
@@ -18,7 +30,8 @@ pub fn render(replayed: Replay, covered: Coverage, rules: Rules, lists_all: Bool
   }
 
   text += describe_totals(covered.batches)
-  var listed = covered.batches.filter(batch => lists_all or not state.is_confirmed(batch.number))
+  var listed = take covered.batches
+  listed.retain(batch => lists_all or not state.is_confirmed(batch.number))
   if listed.is_empty() { return text }
 
   listed.sort_by_int(batch => batch.number)

@@ -12,7 +12,7 @@ test "the totals add up, and only unconfirmed batches are listed" {
     "ack 1 900/900; send 3 0-1999/5000; ack 3 1500/5000; disconnect; " + "send 3 1500-2499/5000"
   )
 
-  expect render(replayed, replayed.coverage(), Rules {}, false) == """
+  expect describe_batches(replayed, replayed.coverage(), Rules {}, false) == """
     The log covers batches 1 to 3, with 1 disconnect.
     No usable line mentions batch 2.
     Bytes sent: 3,000 (500 resent), and 900 that the log doesn't show. Kept: 2,400. Discarded: 500. Awaiting an answer: 1,000.
@@ -25,7 +25,7 @@ test "the totals add up, and only unconfirmed batches are listed" {
 
     """
 
-  expect render(replayed, replayed.coverage(), Rules {}, true)
+  expect describe_batches(replayed, replayed.coverage(), Rules {}, true)
     .contains("    1    900    900      0       0          0         0  confirmed\n")
 }
 

@@ -79,8 +79,7 @@ fn render(replays: [Replay], options: Options) -> Text {
     report += if options.batch is some(batch) {
       attempts.render(each, batch, rules)
     } else {
-      covered = each.coverage()
-      details.render(each, covered, rules, options.all) + covered.history.render(options.all)
+      details.render(each, rules, options.all)
     }
   }
 
