@@ -1,11 +1,11 @@
 // Decides how far behind a site is, and what a volunteer should do about it.
 import time { Date }
 import ./calendar { Calendar }
-import ./details
 import ./effort { Total }
 import ./log { BatchNumber }
 import ./replay { Replay }
 import ./site { Site }
+import ./suspicion
 import ./verdict { Rules }
 
 // A site may be silent, behind or without progress for this many days before it needs help.
@@ -62,7 +62,7 @@ pub fn next_step(state: Site, days: Calendar, rules: Rules) -> NextStep {
     return :call_silent(days.days_since(last))
   }
 
-  if lowest_suspect(state, rules) is some(batch) { return :look_at(batch) }
+  if suspicion.lowest_suspect(state, rules) is some(batch) { return :look_at(batch) }
   if state.missing_batches().first() is some((batch, _)) { return :find(batch) }
 
   behind = days_behind(state, days)
@@ -81,11 +81,6 @@ pub fn next_step(state: Site, days: Calendar, rules: Rules) -> NextStep {
   }
 
   estimate_wait(state.backlog().bytes, days.recent_progress(pace_days))
-}
-
-fn lowest_suspect(state: Site, rules: Rules) -> BatchNumber? {
-  stuck = state.efforts.keys().filter(batch => verdict.judge(state.efforts[batch], rules) is :stuck)
-  stuck.filter(batch => details.is_link_cleared(state, batch, rules)).min()
 }
 
 fn is_moving(state: Site, days: Calendar, batch: Int) -> Bool {

@@ -1,10 +1,11 @@
 // A site's part of the report: where its bytes went, what's wrong with each unconfirmed batch, and
 // its history.
 import unicode
-import ./effort { Effort }
+import ./effort { Attempt, Effort }
 import ./replay { Coverage, CoveredBatch, Replay }
 import ./site { Site }
-import ./verdict { Rules }
+import ./suspicion
+import ./verdict { Impasse, Rules }
 import ./wording { bytes, number }
 
 pub fn render(replayed: Replay, rules: Rules, lists_all: Bool) -> Text {
@@ -82,16 +83,8 @@ fn batch_table(state: Site, batches: [CoveredBatch], rules: Rules) -> Text {
 
 // Gives the evidence for a batch's verdict, a sentence to a line.
 pub fn explain(replayed: Replay, covered: CoveredBatch, rules: Rules) -> List<Text> {
-  batch = covered.number
-  effort = replayed.site.efforts[batch]
-  var lines = match verdict.judge(effort, rules) {
-    :confirmed => ["Batch {batch} is confirmed."]
-    :unfinished => ["Batch {batch} is unfinished, and it's too early to say why."]
-    :slow => explain_slow(batch, effort)
-    :repeating => explain_repeating(batch, effort, rules)
-    :stuck => explain_stuck(replayed.site, batch, effort, rules)
-  }
-
+  effort = replayed.site.efforts[covered.number]
+  var lines = explain_verdict(replayed.site, covered.number, effort, rules)
   left_out = effort.attempts.size - covered.attempts.size
   if left_out > 0 and not effort.is_confirmed() and replayed.start is some(start) {
     lines.push(
@@ -111,6 +104,20 @@ pub fn explain(replayed: Replay, covered: CoveredBatch, rules: Rules) -> List<Te
   lines
 }
 
+fn explain_verdict(state: Site, batch: Size, effort: Effort, rules: Rules) -> List<Text> {
+  match verdict.judge(effort, rules) {
+    :confirmed => ["Batch {batch} is confirmed."]
+    :unfinished => ["Batch {batch} is unfinished, and it's too early to say why."]
+    :slow => explain_slow(batch, effort)
+    :repeating => explain_repeating(batch, effort, impasse_of(effort, rules))
+    :stuck => explain_stuck(state, batch, impasse_of(effort, rules))
+  }
+}
+
+fn impasse_of(effort: Effort, rules: Rules) -> Impasse {
+  verdict.find_impasse(effort, rules) else panic("a stuck or repeating batch is at an impasse")
+}
+
 fn explain_slow(batch: Size, effort: Effort) -> List<Text> {
   var lines: List<Text> = [
     "Batch {batch} is slow, as on a weak link.",
@@ -125,13 +132,13 @@ fn explain_slow(batch: Size, effort: Effort) -> List<Text> {
   lines
 }
 
-fn explain_repeating(batch: Size, effort: Effort, rules: Rules) -> List<Text> {
-  recent = verdict.recent_stalls(effort.attempts, rules)
+fn explain_repeating(batch: Size, effort: Effort, impasse: Impasse) -> List<Text> {
+  recent = impasse.recent
   sent = describe_spread(recent.map(attempt => attempt.sent_to))
   kept = describe_spread(recent.map(attempt => attempt.kept))
   var lines: List<Text> = [
     "Batch {batch} is getting nowhere, but fails at different places, as on a weak link.",
-    describe_stalls(effort),
+    describe_stalls(impasse.stalls),
     "The last {recent.size} broke off at byte {sent}, with {kept} kept.",
   ]
 
@@ -142,13 +149,9 @@ fn explain_repeating(batch: Size, effort: Effort, rules: Rules) -> List<Text> {
   lines
 }
 
-fn explain_stuck(state: Site, batch: Size, effort: Effort, rules: Rules) -> List<Text> {
-  recent = verdict.recent_stalls(effort.attempts, rules)
-  compared = verdict.compared_attempts(effort, rules)
-  place = verdict.farthest_place(compared)
-  reached = verdict.count_reaching(compared, rules.tolerance(effort.size))
-
-  evidence = if is_link_cleared(state, batch, rules) {
+fn explain_stuck(state: Site, batch: Size, impasse: Impasse) -> List<Text> {
+  place = impasse.place
+  evidence = if suspicion.is_suspected(state, batch, impasse) {
     "Other batches made progress meanwhile, so suspect this batch and not the link."
   } else {
     "No other batch made progress meanwhile, so a link that's down could look the same."
@@ -156,28 +159,13 @@ fn explain_stuck(state: Site, batch: Size, effort: Effort, rules: Rules) -> List
 
   [
     "Batch {batch} is stuck at byte {number(place.sent_to)}, with {number(place.kept)} kept.",
-    describe_stalls(effort),
-    "{reached} of the last {recent.size} broke off there, and none got past it.",
+    describe_stalls(impasse.stalls),
+    "{impasse.reached} of the last {impasse.recent.size} broke off there, and none got past it.",
     evidence,
   ]
 }
 
-// Whether a stuck batch is itself to be suspected. Progress after its stalls is no evidence, since
-// the link may only just have come back.
-pub fn is_link_cleared(state: Site, batch: Size, rules: Rules) -> Bool {
-  effort = state.efforts[batch]
-  recent = verdict.recent_stalls(effort.attempts, rules)
-  place = verdict.farthest_place(verdict.compared_attempts(effort, rules))
-  var first_line = recent[0].line
-  if verdict.first_stall_at(effort.attempts, place, rules.tolerance(effort.size)) is some(stall) {
-    first_line = min(first_line, stall.line)
-  }
-
-  state.has_other_progress(batch, first_line, recent[recent.size - 1].line)
-}
-
-fn describe_stalls(effort: Effort) -> Text {
-  stalls = verdict.stalls(effort.attempts)
+fn describe_stalls(stalls: [Attempt]) -> Text {
   "Since line {stalls[0].line}, {stalls.size} attempts have failed without getting any farther."
 }
 

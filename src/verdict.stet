@@ -22,6 +22,16 @@ pub table Verdict | label: Str {
 // How far an attempt got.
 pub data Place { sent_to: Size, kept: Size }
 
+// The evidence on a batch that's getting nowhere, and so is stuck or repeating.
+pub data Impasse {
+  stalls: [Attempt],  // The whole of the latest run.
+  recent: [Attempt],  // Those of them that are compared.
+  place: Place,       // None of those got past it, and nor has an attempt that's still open.
+  tolerance: Size,
+  reached: Size,  // How many of them stopped there.
+  is_stuck: Bool,
+}
+
 // Buffers blur where a connection breaks, but not by more than about this much.
 const max_default_tolerance = 65_536
 
@@ -52,22 +62,36 @@ pub fn stalls(attempts: [Attempt]) -> [Attempt] {
   attempts[start..end]
 }
 
-fn is_stall(attempt: Attempt) -> Bool { attempt.outcome.is_failure and not attempt.got_farther }
+pub fn is_stall(attempt: Attempt) -> Bool { attempt.outcome.is_failure and not attempt.got_farther }
 
-pub fn recent_stalls(attempts: [Attempt], rules: Rules) -> [Attempt] {
-  run = stalls(attempts)
+// Returns none if the batch is confirmed, or hasn't stalled often enough in a row.
+pub fn find_impasse(effort: Effort, rules: Rules) -> Impasse? {
+  if effort.is_confirmed() { return none }
+  run = stalls(effort.attempts)
+  if run.size < rules.stuck_after { return none }
+
+  recent = recent_stalls(run, rules)
+  compared = effort.attempts[effort.attempts.size - recent.size - Int(effort.has_open_attempt())..]
+  tolerance = rules.tolerance(effort.size)
+  reached = count_reaching(compared, tolerance)
+  prove if every attempt in compared { fails_like(attempt, compared[0]) } {
+    reached == compared.size
+  }
+
+  proof two_at_one_place(compared, tolerance)
+
+  // Attempts that broke off sooner don't clear a batch, since a bad one may be on a weak link too.
+  is_stuck = reached >= rules.stuck_after
+  Impasse { stalls: run, recent, place: farthest_place(compared), tolerance, reached, is_stuck }
+}
+
+fn recent_stalls(run: [Attempt], rules: Rules) -> [Attempt] {
   if run.size / window_factor < rules.stuck_after { return run }
   run[run.size - window_factor * rules.stuck_after..]
 }
 
-// The latest stalls, and any attempt after them that's still open.
-pub fn compared_attempts(effort: Effort, rules: Rules) -> [Attempt] {
-  count = recent_stalls(effort.attempts, rules).size + Int(effort.has_open_attempt())
-  effort.attempts[effort.attempts.size - count..]
-}
-
 // The place that none of these attempts got past.
-pub fn farthest_place(attempts: [Attempt]) -> Place {
+fn farthest_place(attempts: [Attempt]) -> Place {
   claim every attempt in attempts {
     attempt.sent_to <= result.sent_to and attempt.kept <= result.kept
   }
@@ -84,23 +108,13 @@ pub fn farthest_place(attempts: [Attempt]) -> Place {
   place
 }
 
-// The earliest failure from which on no attempt got farther, and every failure stopped at `place`.
-// Unlike the attempts that are compared, it may be any distance back.
-pub fn first_stall_at(attempts: [Attempt], place: Place, tolerance: Size) -> read Attempt? {
-  last_break = attempts.find_last_where(
-    attempt => attempt.got_farther or (is_stall(attempt) and not place.is_near(attempt, tolerance))
-  )
-
-  attempts[(last_break else -1) + 1..].first_where(attempt => is_stall(attempt))
-}
-
-fn Place.is_near(self, attempt: Attempt, tolerance: Size) -> Bool {
+pub fn Place.is_near(self, attempt: Attempt, tolerance: Size) -> Bool {
   (@sent_to - attempt.sent_to).abs() <= tolerance and (@kept - attempt.kept).abs() <= tolerance
 }
 
 // How many stalls stopped at the farthest place. However near one was, it doesn't count if a later
 // attempt resumed from what it left on the server and added to that.
-pub fn count_reaching(attempts: [Attempt], tolerance: Size) -> Size {
+fn count_reaching(attempts: [Attempt], tolerance: Size) -> Size {
   claim result == count_at_one_place(attempts, tolerance)
 
   place = farthest_place(attempts)
@@ -231,19 +245,8 @@ pub fn judge(effort: Effort, rules: Rules) -> Verdict {
   }
 
   if effort.is_confirmed() { return :confirmed }
-
-  recent = recent_stalls(effort.attempts, rules)
-  if recent.size >= rules.stuck_after {
-    // Attempts that broke off sooner don't clear a batch, since a bad one may be on a weak link
-    // too.
-    compared = compared_attempts(effort, rules)
-    reached = count_reaching(compared, rules.tolerance(effort.size))
-    prove if every attempt in compared { fails_like(attempt, compared[0]) } {
-      reached == compared.size
-    }
-
-    proof two_at_one_place(compared, tolerance)
-    return if reached >= rules.stuck_after { :stuck } else { :repeating }
+  if find_impasse(effort, rules) is some(impasse) {
+    return if impasse.is_stuck { :stuck } else { :repeating }
   }
 
   if effort.advances() >= 2 and effort.failures() > 0 { :slow } else { :unfinished }
