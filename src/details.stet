@@ -92,8 +92,8 @@ pub fn explain(replayed: Replay, covered: CoveredBatch, rules: Rules) -> List<Te
     )
   }
 
-  if effort.forgotten > 0 {
-    lines.push("The server dropped at least {bytes(effort.forgotten)} that it had acknowledged.")
+  if effort.dropped > 0 {
+    lines.push("The server dropped at least {bytes(effort.dropped)} that it had acknowledged.")
   }
 
   if effort.rebuilt_on.last() is some(line) {

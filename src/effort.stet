@@ -34,17 +34,17 @@ pub spec fn Attempt.ended_by(self, failure: Outcome, effort: Effort) -> Attempt 
 }
 
 pub type Effort {
-  pub readonly size: Size,            // The latest, so earlier attempts may have gone beyond it.
-  pub readonly kept: Size = 0,        // What the server last said that it has.
-  pub readonly progress: Size = 0,    // The most that the server has ever said that it has.
-  pub readonly forgotten: Total = 0,  // Bytes that the server acknowledged, and later didn't have.
-  pub readonly unlogged: Total = 0,   // Bytes that the server acknowledged with no send in the log.
+  pub readonly size: Size,           // The latest, so earlier attempts may have gone beyond it.
+  pub readonly kept: Size = 0,       // What the server last said that it has.
+  pub readonly progress: Size = 0,   // The most that the server has ever said that it has.
+  pub readonly dropped: Total = 0,   // Bytes that the server acknowledged, and later didn't have.
+  pub readonly unlogged: Total = 0,  // Bytes that the server acknowledged with no send in the log.
   // The lines on which its size changed.
   pub readonly rebuilt_on: List<Size> = [],
   pub readonly attempts: List<Attempt> = [],
   pub readonly ever_sent: ByteSet = ByteSet.new(),
-  // It was sent or acknowledged whole at an earlier size. At the latest, that leaves no new bytes.
-  pub readonly was_sent_whole: Bool = false,
+  // It was sent whole at an earlier size. `was_sent_whole` counts the latest size too.
+  pub readonly was_whole_earlier: Bool = false,
   in_flight: ByteSet = ByteSet.new(),   // What the open attempt has sent, if there is one.
   unanswered: ByteSet = ByteSet.new(),  // The part of that which no later acknowledgment covered.
   answered: Size = 0,                   // How many attempts had begun by the latest acknowledgment.
@@ -83,6 +83,14 @@ pub fn Effort.new(size: Size) -> Effort { Effort { size } }
 
 pub fn Effort.is_confirmed(self) -> Bool { @kept == @size }
 
+// At some size that wasn't 0, every one of its bytes had been sent or acknowledged.
+fn Effort.was_sent_whole(self) -> Bool {
+  claim result
+    == (@was_whole_earlier or (@size > 0 and every byte in 0..@size { @ever_sent.has(byte) }))
+
+  @was_whole_earlier or (@size > 0 and @ever_sent.has_all_below(@size))
+}
+
 // Records a send, and returns how many of its bytes had been sent before.
 pub fn Effort.send(edit self, span: Span, line: Size) -> Size {
   require span.end <= @size
@@ -90,7 +98,7 @@ pub fn Effort.send(edit self, span: Span, line: Size) -> Size {
   // Sending is never progress, and confirms and answers nothing.
   claim @progress == old @progress and @kept == old @kept and @size == old @size
   claim @answered == old @answered and @confirmed_by == old @confirmed_by
-  claim @was_sent_whole == old @was_sent_whole
+  claim @was_whole_earlier == old @was_whole_earlier
   claim result == (old @ever_sent).members_between(span.start, span.end)
   claim every byte: Int {
     @ever_sent.has(byte) == ((old @ever_sent).has(byte) or span.start <= byte < span.end)
@@ -105,7 +113,7 @@ pub fn Effort.send(edit self, span: Span, line: Size) -> Size {
   }
 
   // An attempt gets farther just when it sends a new byte of a batch that was never sent whole.
-  spec gets_farther = not (old @was_sent_whole)
+  spec gets_farther = not (old self).was_sent_whole()
     and not every byte in span.start..span.end { (old @ever_sent).has(byte) }
 
   claim @advances() >= (old self).advances()
@@ -151,6 +159,7 @@ pub fn Effort.send(edit self, span: Span, line: Size) -> Size {
   }
 
   resent = @ever_sent.count_between(span.start, span.end)
+  is_advance = resent < span.end - span.start and not @was_sent_whole()
   @ever_sent.add(span)
   proof byte_set.count_after_adding(old @ever_sent, @ever_sent, span.start, span.end)
   @in_flight.add(span)
@@ -161,7 +170,7 @@ pub fn Effort.send(edit self, span: Span, line: Size) -> Size {
   attempt.sent_to = max(attempt.sent_to, span.end)
   attempt.sent += span.end - span.start
   attempt.resent += resent
-  if resent < span.end - span.start and not @was_sent_whole { attempt.got_farther = true }
+  if is_advance { attempt.got_farther = true }
   resent
 }
 
@@ -181,7 +190,7 @@ spec fn Effort.revised(self, at: Int, kept: Size) -> Attempt {
 pub fn Effort.acknowledge(edit self, kept: Size) -> Size {
   require kept <= @size
 
-  claim @kept == kept and @size == old @size and @was_sent_whole == old @was_sent_whole
+  claim @kept == kept and @size == old @size and @was_whole_earlier == old @was_whole_earlier
   claim every byte: Int {
     @ever_sent.has(byte) == ((old @ever_sent).has(byte) or 0 <= byte < kept)
   }
@@ -224,7 +233,7 @@ pub fn Effort.acknowledge(edit self, kept: Size) -> Size {
   confirms = kept == @size and not @is_confirmed()
   is_needless = @ends_with_needless_attempt()
   if kept < @kept {
-    @forgotten += @kept - kept
+    @dropped += @kept - kept
     if @is_confirmed() and @confirmed_by is some(at) { @attempts[at].outcome = :dropped }
 
     // The attempts since the last answer were credited with a copy that may already have been gone.
@@ -270,7 +279,7 @@ pub spec fn Effort.is_cut_off(self, earlier: Effort) -> Bool {
   (@size, @kept, @progress) == (earlier.size, earlier.kept, earlier.progress)
     and (@answered, @confirmed_by) == (earlier.answered, earlier.confirmed_by)
     and @ever_sent == earlier.ever_sent
-    and @was_sent_whole == earlier.was_sent_whole
+    and @was_whole_earlier == earlier.was_whole_earlier
     and @attempts.size == earlier.attempts.size
     and every at, attempt in earlier.attempts {
       @attempts[at] == attempt.ended_by(:disconnected, earlier)
@@ -278,9 +287,7 @@ pub spec fn Effort.is_cut_off(self, earlier: Effort) -> Bool {
 }
 
 pub fn Effort.disconnect(edit self) {
-  claim @progress == old @progress and @kept == old @kept and @size == old @size
   claim @advances() == (old self).advances() and not @has_open_attempt()
-  claim @ever_sent == old @ever_sent
   claim @is_cut_off(old self) and total_resent(@attempts) == total_resent(old @attempts)
 
   @end_attempt(:disconnected)
@@ -289,7 +296,7 @@ pub fn Effort.disconnect(edit self) {
 // Gives up what the server kept, because the batch has turned up with another size.
 pub fn Effort.abandon(edit self) {
   claim @kept == 0 and not @has_open_attempt()
-  claim @was_sent_whole == old @was_sent_whole and @confirmed_by == old @confirmed_by
+  claim @was_whole_earlier == old @was_whole_earlier and @confirmed_by == old @confirmed_by
   claim @progress == old @progress and total_resent(@attempts) == total_resent(old @attempts)
 
   @end_attempt(:restarted)
@@ -299,13 +306,11 @@ pub fn Effort.abandon(edit self) {
 // Starts the batch again with another size.
 pub fn Effort.rebuild(edit self, size: Size, line: Size) {
   // Nothing is kept, but the server hasn't dropped anything, and no byte is new again.
-  claim @size == size and @kept == 0 and @forgotten == old @forgotten
+  claim @size == size and @kept == 0 and @dropped == old @dropped
   claim @progress == old @progress and @ever_sent == old @ever_sent
 
   // Once a batch with bytes has been sent whole, no other size undoes that.
-  claim @was_sent_whole
-    == (old @was_sent_whole
-      or (old @size > 0 and every byte in 0..old @size { @ever_sent.has(byte) }))
+  claim @was_whole_earlier == (old self).was_sent_whole()
 
   // The attempts stay as they were, except that an open one ends.
   claim @attempts.size == old @attempts.size and @confirmed_by == old @confirmed_by
@@ -313,7 +318,7 @@ pub fn Effort.rebuild(edit self, size: Size, line: Size) {
     @attempts[at] == attempt.ended_by(:restarted, old self)
   }
 
-  if @size > 0 and @ever_sent.has_all_below(@size) { @was_sent_whole = true }
+  @was_whole_earlier = @was_sent_whole()
   @abandon()
   @size = size
   @rebuilt_on.push(line)
@@ -366,7 +371,7 @@ pub fn Effort.awaiting(self) -> Size {
   @unanswered.count_between(@kept, @size)
 }
 
-// The bytes that were sent for nothing: lost on the way, duplicates, or forgotten by the server.
+// The bytes that were sent for nothing: lost on the way, duplicates, or dropped by the server.
 pub fn Effort.discarded(self) -> Total {
   // The remainder is just the extra copies of each byte, and one more of each byte that's lost.
   claim result

@@ -18,13 +18,13 @@ test "a resumed upload is one effort" {
   expect (effort.sent(), effort.resent(), effort.discarded()) == (120, 20, 20)
 }
 
-test "winning back what the server forgot isn't progress" {
+test "winning back what the server dropped isn't progress" {
   var effort = Effort.new(100)
   effort.send_bytes(0, 60)
   _ = effort.acknowledge(60)
   effort.disconnect()
   expect effort.acknowledge(0) == 0
-  expect (effort.kept, effort.forgotten, effort.discarded()) == (0, 60, 60)
+  expect (effort.kept, effort.dropped, effort.discarded()) == (0, 60, 60)
 
   effort.send_bytes(0, 60)
   expect effort.acknowledge(60) == 0
@@ -89,4 +89,14 @@ test "resending a confirmed batch doesn't fail, but the server can take a confir
   expect effort.is_confirmed() and effort.failures() == 0
   _ = effort.acknowledge(0)
   expect not effort.is_confirmed()
+}
+
+test "a batch has been sent whole as soon as its last byte is, and a rebuild doesn't undo that" {
+  var effort = Effort.new(100)
+  effort.send_bytes(0, 99)
+  expect not effort.was_sent_whole()
+  effort.send_bytes(99, 100)
+  expect effort.was_sent_whole()
+  effort.rebuild(200, 1)
+  expect effort.was_sent_whole()
 }
