@@ -6,9 +6,12 @@ import ./log { Span }
 // A sum of bytes over many sends or batches, which may not fit in an Int.
 pub type Total = i128
 
+// A `needless` attempt only resent a batch that was already confirmed. That's a waste, but it can't
+// fail, and the report doesn't tell it from one that confirmed the batch.
 pub table Outcome | is_failure: Bool | description: Str {
   open            | false            | "still open"
   confirmed       | false            | "confirmed"
+  needless        | false            | "confirmed"
   disconnected    | true             | "disconnected"
   restarted       | true             | "went back"
   dropped         | true             | "dropped"
@@ -30,7 +33,7 @@ pub data Attempt {
 // The attempt once it has been cut off. That's a failure, unless the server has the whole batch.
 pub spec fn Attempt.ended_by(self, failure: Outcome, effort: Effort) -> Attempt {
   if @outcome is not :open { return self }
-  Attempt { ..self, outcome: if effort.kept == effort.size { :confirmed } else { failure } }
+  Attempt { ..self, outcome: if effort.kept == effort.size { :needless } else { failure } }
 }
 
 pub type Effort {
@@ -55,6 +58,7 @@ pub type Effort {
   claim if @confirmed_by is some(at) {
     at < @answered and @attempts[at].outcome is :confirmed | :dropped
   }
+  claim if @attempts.last()?.outcome == Outcome.confirmed { @confirmed_by == @attempts.size - 1 }
   // The latest attempt never has less kept than the server's last word.
   claim if @attempts.last() is some(last) { last.kept >= @kept }
   // Only the latest attempt can be open, and only an open one has bytes on their way.
@@ -201,7 +205,7 @@ pub fn Effort.acknowledge(edit self, kept: Size) -> Size {
   claim if kept > old @progress and @attempts.last() is some(last) { last.got_farther }
 
   // It begins no attempt, and fails one only by a drop. It counts for the latest, and ends that
-  // only by confirming.
+  // only if the server has the whole batch.
   claim @attempts.size == old @attempts.size and @answered == @attempts.size
   claim every at in 0..@attempts.size - 1 { @attempts[at] == (old self).revised(at, kept) }
   claim if not @attempts.is_empty() {
@@ -210,7 +214,13 @@ pub fn Effort.acknowledge(edit self, kept: Size) -> Size {
       ..was,
       kept: max(was.kept, kept),
       got_farther: was.got_farther or kept > old @progress,
-      outcome: if kept == @size { :confirmed } else { was.outcome },
+      outcome: if kept < @size {
+        was.outcome
+      } else if @confirmed_by == @attempts.size - 1 {
+        :confirmed
+      } else {
+        :needless
+      },
     }
   }
 
@@ -218,7 +228,7 @@ pub fn Effort.acknowledge(edit self, kept: Size) -> Size {
   claim @confirmed_by
     == if kept < @size or old @kept == @size {
       old @confirmed_by
-    } else if @attempts.is_empty() or (old self).ends_with_needless_attempt() {
+    } else if @attempts.is_empty() or (old @attempts).last()?.outcome == Outcome.needless {
       none
     } else {
       Size.of(@attempts.size - 1)
@@ -231,7 +241,6 @@ pub fn Effort.acknowledge(edit self, kept: Size) -> Size {
 
   gained = max(kept - @progress, 0)
   confirms = kept == @size and not @is_confirmed()
-  is_needless = @ends_with_needless_attempt()
   if kept < @kept {
     @dropped += @kept - kept
     if @is_confirmed() and @confirmed_by is some(at) { @attempts[at].outcome = :dropped }
@@ -257,15 +266,16 @@ pub fn Effort.acknowledge(edit self, kept: Size) -> Size {
   // The latest attempt gets the credit even if it has ended, since a client often learns what the
   // server kept only when it connects again.
   if not @attempts.is_empty() {
-    edit attempt = @attempts[@attempts.size - 1]
+    latest = @attempts.size - 1
+    edit attempt = @attempts[latest]
     attempt.kept = max(attempt.kept, kept)
     if gained > 0 { attempt.got_farther = true }
     if confirms {
-      @confirmed_by = if is_needless { none } else { @attempts.size - 1 }
+      @confirmed_by = if attempt.outcome is :needless { none } else { latest }
     }
 
     if kept == @size {
-      attempt.outcome = :confirmed
+      attempt.outcome = if @confirmed_by == latest { :confirmed } else { :needless }
       @in_flight = ByteSet.new()
       @unanswered = ByteSet.new()
     }
@@ -326,16 +336,12 @@ pub fn Effort.rebuild(edit self, size: Size, line: Size) {
 
 pub fn Effort.has_open_attempt(self) -> Bool { @attempts.last()?.outcome == Outcome.open }
 
-// The latest attempt has ended, and only resent a batch that was already confirmed.
-fn Effort.ends_with_needless_attempt(self) -> Bool {
-  @attempts.last()?.outcome == Outcome.confirmed and @confirmed_by != @attempts.size - 1
-}
-
 fn Effort.end_attempt(edit self, failure: Outcome) {
+  require failure.is_failure
+
   if not @has_open_attempt() { return }
 
-  // Sending a batch that the server already has is a waste, but it can't fail.
-  @attempts[@attempts.size - 1].outcome = if @is_confirmed() { :confirmed } else { failure }
+  @attempts[@attempts.size - 1].outcome = if @is_confirmed() { :needless } else { failure }
   @in_flight = ByteSet.new()
   @unanswered = ByteSet.new()
 }

@@ -91,6 +91,20 @@ test "resending a confirmed batch doesn't fail, but the server can take a confir
   expect not effort.is_confirmed()
 }
 
+test "an attempt that only resent a confirmed batch stays needless" {
+  var effort = Effort.new(100)
+  for _ in 0..2 {
+    effort.send_bytes(0, 100)
+    _ = effort.acknowledge(100)
+  }
+
+  expect effort.outcomes() == [:confirmed, :needless]
+  for kept in [0, 100, 0] {
+    _ = effort.acknowledge(kept)
+    expect effort.outcomes() == [:dropped, :needless]
+  }
+}
+
 test "a batch has been sent whole as soon as its last byte is, and a rebuild doesn't undo that" {
   var effort = Effort.new(100)
   effort.send_bytes(0, 99)
