@@ -240,48 +240,67 @@ pub fn Effort.acknowledge(edit self, kept: Size) -> Size {
   }
 
   gained = max(kept - @progress, 0)
-  confirms = kept == @size and not @is_confirmed()
-  if kept < @kept {
-    @dropped += @kept - kept
-    if @is_confirmed() and @confirmed_by is some(at) { @attempts[at].outcome = :dropped }
+  was_confirmed = @is_confirmed()
+  @add_unlogged(kept)
+  if kept < @kept { @record_drop(kept) }
+  @credit(kept)
+  if kept == @size { @confirm(was_confirmed) }
+  gained
+}
 
-    // The attempts since the last answer were credited with a copy that may already have been gone.
-    for at in @answered..@attempts.size {
-      @attempts[at].kept = min(@attempts[at].kept, @attempts[at].sent_from)
-    }
+// What the server has must have been sent, perhaps before the log began.
+fn Effort.add_unlogged(edit self, kept: Size) {
+  if kept == 0 { return }
+
+  @unlogged += kept - @ever_sent.count_between(0, kept)
+  @ever_sent.add(Span { start: 0, end: kept })
+  proof byte_set.count_after_adding(old @ever_sent, @ever_sent, 0, kept)
+}
+
+// Takes back the server's last word, and all that rested on it, since it now has only `kept`.
+fn Effort.record_drop(edit self, kept: Size) {
+  @dropped += @kept - kept
+  if @is_confirmed() and @confirmed_by is some(at) { @attempts[at].outcome = :dropped }
+
+  // The attempts since the last answer were credited with a copy that may already have been gone.
+  for at in @answered..@attempts.size {
+    @attempts[at].kept = min(@attempts[at].kept, @attempts[at].sent_from)
+  }
+
+  @kept = 0
+}
+
+// Takes the server's new word. The latest attempt gets the credit even if it has ended, since a
+// client often learns what the server kept only when it connects again.
+fn Effort.credit(edit self, kept: Size) {
+  proved require kept <= @size and every byte in 0..kept { @ever_sent.has(byte) }
+
+  if not @attempts.is_empty() {
+    edit attempt = @attempts[@attempts.size - 1]
+    attempt.kept = max(attempt.kept, kept)
+    if kept > @progress { attempt.got_farther = true }
   }
 
   @answered = @attempts.size
   @kept = kept
-  @progress += gained
+  @progress = max(@progress, kept)
   @unanswered.remove_below(kept)
+}
 
-  // What the server has must have been sent, perhaps before the log began.
-  if kept > 0 {
-    @unlogged += kept - @ever_sent.count_between(0, kept)
-    @ever_sent.add(Span { start: 0, end: kept })
-    proof byte_set.count_after_adding(old @ever_sent, @ever_sent, 0, kept)
+// Ends the latest attempt, now that the server has acknowledged the whole batch.
+fn Effort.confirm(edit self, was_confirmed: Bool) {
+  proved require @answered == @attempts.size
+
+  if @attempts.is_empty() { return }
+
+  latest = @attempts.size - 1
+  if not was_confirmed {
+    @confirmed_by = if @attempts[latest].outcome is :needless { none } else { latest }
   }
 
-  // The latest attempt gets the credit even if it has ended, since a client often learns what the
-  // server kept only when it connects again.
-  if not @attempts.is_empty() {
-    latest = @attempts.size - 1
-    edit attempt = @attempts[latest]
-    attempt.kept = max(attempt.kept, kept)
-    if gained > 0 { attempt.got_farther = true }
-    if confirms {
-      @confirmed_by = if attempt.outcome is :needless { none } else { latest }
-    }
-
-    if kept == @size {
-      attempt.outcome = if @confirmed_by == latest { :confirmed } else { :needless }
-      @in_flight = ByteSet.new()
-      @unanswered = ByteSet.new()
-    }
-  }
-
-  gained
+  @attempts[latest].outcome = if @confirmed_by == latest { :confirmed } else { :needless }
+  @in_flight = ByteSet.new()
+  @unanswered = ByteSet.new()
 }
 
 // It's the same as `earlier`, except that a disconnect has ended any attempt that was open.
