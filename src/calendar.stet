@@ -8,11 +8,11 @@ const first_believable_year = 2000
 
 pub type Calendar {
   pub readonly today: Date,
-  pub readonly periods: [Period],
+  pub readonly past: read History,
   days: List<Date?>,  // For each period, the date that was last believed.
 }
-  claim @days.size == @periods.size
-  claim every at, day in @days { day == believed_day(@periods, at, @today) }
+  claim @days.size == @past.periods.size
+  claim every at, day in @days { day == believed_day(@past.periods, at, @today) }
 
 spec fn believed_day(periods: [Period], at: Int, today: Date) -> Date? {
   claim if result is some(day) { day.year >= 2000 and day <= today }
@@ -25,7 +25,7 @@ spec fn believed_day(periods: [Period], at: Int, today: Date) -> Date? {
 }
 
 pub fn Calendar.new(past: History, today: Date) -> Calendar {
-  claim result.today == today and result.periods == past.periods
+  claim result.today == today and result.past == past
 
   var days = List<Date?>(), believed: Date? = none
   for at, period in past.periods {
@@ -35,7 +35,7 @@ pub fn Calendar.new(past: History, today: Date) -> Calendar {
     days.push(believed)
   }
 
-  Calendar { today, periods: past.periods, days }
+  Calendar { today, past, days }
 }
 
 fn is_believable(date: Date, last_believed: Date?, today: Date) -> Bool {
@@ -44,7 +44,7 @@ fn is_believable(date: Date, last_believed: Date?, today: Date) -> Bool {
 }
 
 pub fn Calendar.has_wrong_date(self) -> Bool {
-  any at, period in @periods { period.date != @days[at] }
+  any at, period in @past.periods { period.date != @days[at] }
 }
 
 pub fn Calendar.days_since(self, day: Date) -> Int { @today.day_number() - day.day_number() }
@@ -52,19 +52,21 @@ pub fn Calendar.days_since(self, day: Date) -> Int { @today.day_number() - day.d
 pub fn Calendar.last_day(self) -> Date? { try @days.last() }
 
 pub fn Calendar.day_of_line(self, line: Size) -> Date? {
-  @days[@periods.partition_point(period => period.last_line < line)]
+  @days[@past.periods.partition_point(period => period.last_line < line)]
 }
 
 // The day of the first line that names this batch or a higher one.
 pub fn Calendar.day_reaching(self, batch: Int) -> Date? {
-  claim every at, period in @periods {
+  claim every at, period in @past.periods {
     if period.has_reached(batch)
-        and every before in @periods[..at] { not before.has_reached(batch) } {
-      result == believed_day(@periods, at, @today)
+        and every before in @past.periods[..at] { not before.has_reached(batch) } {
+      result == believed_day(@past.periods, at, @today)
     }
   }
 
-  @days[try @periods.find_where(period => period.newest_batch is some(newest) and newest >= batch)]
+  first =
+    @past.periods.find_where(period => period.newest_batch is some(newest) and newest >= batch)
+  @days[try first]
 }
 
 pub proof fn day_reaching_is_kept(earlier: History, later: History, today: Date, batch: Int) {
@@ -82,5 +84,5 @@ pub proof fn day_reaching_is_kept(earlier: History, later: History, today: Date,
 // The site's progress in the last `day_count` days, of which today is one.
 pub fn Calendar.recent_progress(self, day_count: Int) -> Total {
   start = @days.find_where(each => each is some(day) and @days_since(day) < day_count) else return 0
-  @periods[@periods.size - 1].progress - (@periods.get(start - 1)?.progress else 0)
+  @past.counts_in(start, @days.size - 1).progress
 }

@@ -9,7 +9,14 @@ import ./wording { number }
 const recent_period_count = 14
 const bar_width = 20
 
-// How a site stood at the end of a period. The totals are from the start of the log.
+// What happened in some stretch of a log.
+pub data Counts { progress: Total = 0, resent: Total = 0, disconnects: Int = 0 }
+
+fn totals_of(state: Site) -> Counts {
+  Counts { progress: state.progress, resent: state.resent, disconnects: state.disconnects }
+}
+
+// How a site stood at the end of a period.
 pub data Period {
   date: time.Date?,
   first_line: Size,
@@ -17,9 +24,7 @@ pub data Period {
   current_through: Int?,
   newest_batch: BatchNumber?,
   backlog: Backlog,
-  progress: Total,
-  resent: Total,
-  disconnects: Int,
+  totals: Counts,  // From the start of the log.
 }
 
 // Some line so far has named this batch or a higher one.
@@ -27,11 +32,17 @@ pub spec fn Period.has_reached(self, batch: Int) -> Bool {
   @newest_batch is some(newest) and newest >= batch
 }
 
-pub type History { pub readonly periods: List<Period> = [], is_disconnected: Bool = false }
+pub type History {
+  pub readonly periods: List<Period> = [],
+  left_out: Counts = Counts {},  // The totals before the first row, if `since` has cut the history.
+  is_disconnected: Bool = false,
+}
 
 pub fn History.new() -> History { History {} }
 
 pub spec fn History.row_count(self) -> Int { @periods.size }
+
+pub spec fn History.is_whole(self) -> Bool { @left_out == Counts {} }
 
 // The last row shows the site as it stands.
 pub spec fn History.ends_with(self, state: Site) -> Bool {
@@ -39,7 +50,7 @@ pub spec fn History.ends_with(self, state: Site) -> Bool {
   last.current_through == state.current_through()
     and last.newest_batch == state.newest_batch
     and last.backlog == state.backlog()
-    and (last.progress, last.resent, last.disconnects)
+    and (last.totals.progress, last.totals.resent, last.totals.disconnects)
       == (state.progress, state.resent, state.disconnects)
 }
 
@@ -56,17 +67,18 @@ pub spec fn History.continues(self, earlier: History) -> Bool {
 // What a row has in the Progress column, or 0 if there's no such row.
 pub spec fn History.progress_of_row(self, at: Int) -> Int {
   if at < 0 or at >= @periods.size { return 0 }
-  @periods[at].progress - if at == 0 { 0 } else { @periods[at - 1].progress }
+  before = if at == 0 { @left_out } else { @periods[at - 1].totals }
+  @periods[at].totals.progress - before.progress
 }
 
 pub proof fn rows_add_up(history: History, state: Site) {
-  require history.ends_with(state)
+  require history.is_whole() and history.ends_with(state)
 
   claim range_list(0, history.row_count()).sum(at => history.progress_of_row(at)) == state.progress
 
   prove every count in 1..=history.row_count() {
     range_list(0, count).sum(at => history.progress_of_row(at))
-      == history.periods[count - 1].progress
+      == history.periods[count - 1].totals.progress
   }
 }
 
@@ -93,25 +105,30 @@ pub fn History.record(edit self, entry: Entry, line: Size, state: Site) {
     current_through: state.current_through(),
     newest_batch: state.newest_batch,
     backlog: state.backlog(),
-    progress: state.progress,
-    resent: state.resent,
-    disconnects: state.disconnects,
+    totals: totals_of(state),
   })
 
   @is_disconnected = entry.event is :disconnect
 }
 
-// The rows from line `start` on, with totals that leave out those of the site as it stood there.
+// The rows from line `start` on, given the site as it stood there.
 pub fn History.since(self, start: Size, earlier: Site) -> History {
-  rows = @periods.filter(period => period.last_line >= start).map(period => Period {
-    ..period,
-    first_line: max(period.first_line, start),
-    progress: period.progress - earlier.progress,
-    resent: period.resent - earlier.resent,
-    disconnects: period.disconnects - earlier.disconnects,
-  })
+  var periods = @periods.filter(period => period.last_line >= start)
+  for edit period in periods { period.first_line = max(period.first_line, start) }
+  History { periods, left_out: totals_of(earlier), is_disconnected: @is_disconnected }
+}
 
-  History { periods: rows, is_disconnected: @is_disconnected }
+// What happened in the rows from `first` to `last`.
+pub fn History.counts_in(self, first: Size, last: Size) -> Counts {
+  claim if first == last { result.progress == @progress_of_row(first) }
+
+  before = @periods.get(first - 1)?.totals else @left_out
+  after = @periods[last].totals
+  Counts {
+    progress: after.progress - before.progress,
+    resent: after.resent - before.resent,
+    disconnects: after.disconnects - before.disconnects,
+  }
 }
 
 pub fn History.last_date(self) -> time.Date? { @periods.last()?.date }
@@ -125,13 +142,13 @@ pub fn History.render(self, lists_all: Bool) -> Text {
 
   for at in start..@periods.size {
     period = @periods[at]
-    before = @periods.get(at - 1)
+    counts = @counts_in(at, at)
     rows.push([
       period.label(),
       wording.batch_or_none(period.current_through),
-      number(@progress_in(at)),
-      number(period.resent - (before?.resent else 0)),
-      number(period.disconnects - (before?.disconnects else 0)),
+      number(counts.progress),
+      number(counts.resent),
+      number(counts.disconnects),
       number(period.backlog.bytes),
       number(period.backlog.batches),
       bar(period.backlog.batches, largest),
@@ -146,12 +163,6 @@ pub fn History.render(self, lists_all: Bool) -> Text {
 
   "\n{title}\n"
     + unicode.format_table(rows, [:left, :right, :right, :right, :right, :right, :right])
-}
-
-fn History.progress_in(self, at: Size) -> Total {
-  claim result == @progress_of_row(at)
-
-  @periods[at].progress - (@periods.get(at - 1)?.progress else 0)
 }
 
 fn Period.label(self) -> Text {

@@ -1,4 +1,4 @@
-import ./helpers { replay_of }
+import ./helpers { date_of, reader_of, replay_of }
 
 test "a dated log has a row for each day" {
   replayed = replay_of(
@@ -41,6 +41,16 @@ test "a long history is cut to its end, unless all of it is asked for" {
   expect recent[1].contains("the last 14 of 30 rows")
   expect recent[3].words().list() == ["lines", "33-34", "17", "7", "0", "1", "0", "0"]
   expect long.render(true).lines().size == recent.size + 16
+}
+
+test "a row that a start cuts through counts only its lines from there on" {
+  // The start is skipped for its size, so its date doesn't begin a row.
+  failure: List<Text> = ["2026-12-31 send 1 0-4/9", "disconnect"]
+  lines = failure + failure + ["ack 1 3/9", "2027-01-01 ack 1 5/5", "ack 1 4/9"] + failure
+  replayed = reader_of(lines).replay_since("clinic", date_of("2027-01-01"))
+  expect replayed.history.counts_in(0, 0) == Counts { progress: 4, resent: 10, disconnects: 3 }
+  expect replayed.coverage().history.counts_in(0, 0)
+    == Counts { progress: 1, resent: 5, disconnects: 1 }
 }
 
 expect bar(1, 1 << 56) == "#"

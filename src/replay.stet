@@ -17,7 +17,7 @@ pub type Replay {
   pub readonly start: Size? = none,  // The line that `--since` chose, if there is one.
   cut: Cut? = none,
 }
-  claim @history.ends_with(@site)
+  claim @history.is_whole() and @history.ends_with(@site)
 
 fn Replay.record(edit self, entry: Entry, line: Size) {
   proved require if entry.event.batch() is some(batch) { batch >= @site.first_batch() }
