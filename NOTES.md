@@ -81,7 +81,7 @@
 - The history has a row for each day with an event, or for each connection until a date appears.
 - A line that's skipped for changing a size is well-formed, so it can be the start for `--since`. Its date
   then labels a row of the history only if it would without the option.
-- With `--since`, a batch that's missing from the log is never left out. `--batch` says of one that's left
-  out that no usable line mentions it, and lists an attempt whole if it has sends on both sides of the start.
+- With `--since`, a batch that's missing from the log is never left out. `--batch` lists an attempt whole
+  if it has sends on both sides of the start.
 - Progress on a line that has no day doesn't count toward the worklist's wait.
 - Counts of days have no commas.

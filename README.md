@@ -1,19 +1,95 @@
 # syncs
 
-Reads clinics' transfer logs, and shows how current each site really is. It joins a batch's attempts
-into one effort, counts what was kept, resent and discarded, and tells a weak link from a batch that
-always fails at the same place.
+`syncs` is a command for volunteers who look after clinics' health records over unreliable connections.
+A clinic uploads its records in numbered batches, and an upload may break off many times. `syncs` reads
+each clinic's transfer log and says how current the site really is. It also says whether an unfinished
+batch is getting through slowly on a weak link, or always fails at the same place.
 
-    stet build                 # writes tmp/main
-    tmp/main examples/*.log
+## Running it
 
-The report begins with a row for each site. Below that, each site has its byte counts, the evidence
-for each verdict, and its backlog history.
+Build the program, and give it one log for each site:
+
+    stet build
+    tmp/main examples/hilltop.log
+
+That prints this report:
+
+    Site              Current through  Newest  Backlog  Last heard  Status
+    examples/hilltop               41      44  1 batch  2027-01-06  batch 42: STUCK
+
+    == examples/hilltop ==
+    The log covers batches 41 to 44, with 5 disconnects.
+    Bytes sent: 262,400 (53,248 resent). Kept: 192,768. Discarded: 69,632.
+
+    Batch    Size    Kept     Sent  Resent  Discarded  Attempts  Verdict
+       42  90,000  32,768  102,400  53,248     69,632         5  STUCK
+
+    Batch 42 is stuck at byte 49,152, with 32,768 kept.
+      Since line 8, 4 attempts have failed without getting any farther.
+      3 of the last 4 broke off there, and none got past it.
+      Other batches made progress meanwhile, so suspect this batch and not the link.
+
+    Backlog history
+    When        Current through  Progress  Resent  Disconnects  Bytes left  Backlog
+    2027-01-04               41    84,768       0            1      57,232        1  #
+    2027-01-05               41    61,000  32,768            2      57,232        1  #
+    2027-01-06               41    47,000  20,480            2      57,232        1  #
+
+## Reading the report
+
+**The top table** says how each site stands. Hilltop has reached batch 44, and the server has confirmed 43
+and 44. But it lacks part of batch 42, so the site is current only through 41.
+
+**The byte counts** say where the site's bytes went. The server has stored those that are kept. Resent bytes
+had been sent before, and discarded ones were sent for nothing. The table below them has the same counts for
+each unconfirmed batch. Five attempts at batch 42 sent 102,400 bytes, and the server has only 32,768.
+
+**The verdict** comes with its evidence. Batch 42 is STUCK because it keeps breaking off at byte 49,152.
+Other batches got through meanwhile, so look at the batch and not the link. A batch that keeps getting
+farther is "weak link, slow". One that gets no farther, but fails at different places, is "weak link,
+repeating". If it's too early to say, the batch is "unfinished".
+
+**The backlog history** has a row for each day. Progress, Resent and Disconnects count what happened on that
+day. A byte is progress only the first time that the server keeps it. The other columns say how the site
+stood at the day's end, and the bar shows how many batches it still had to upload. Hilltop made progress
+every day, but always had the same 57,232 bytes left.
+
+With several logs, as in `tmp/main examples/*.log`, the report begins with a row for each:
 
     Site                Current through  Newest  Backlog  Last heard  Status
     examples/hilltop                 41      44  1 batch  2027-01-06  batch 42: STUCK
     examples/lakeside                17      18  1 batch  2027-01-06  batch 18: weak link, slow
     examples/riverbend                5       6  1 batch  2027-01-06  batch 6: weak link, repeating
+
+## What's proved, and what's only tested
+
+The program is written in Stet, whose compiler proves these rules for every log, once its lines are parsed:
+
+- A byte counts as progress only the first time that the server acknowledges it, however often it's resent.
+- A site is current only through batches that the server confirmed, with no unconfirmed batch before them.
+- A batch is STUCK only after repeated attempts have failed without getting any farther.
+- The worklist, which says what to do about each site, never says to wait for a batch that's STUCK,
+  repeating or missing.
+
+Parsing the lines and printing the report are only tested. So are whether a stuck batch is suspected, most
+of the worklist, and the counts in a report that `--since` has shortened. The tests compare whole reports
+with those of a slow model that follows every byte. [The last section](#the-proofs-and-tests-in-full) has
+the full lists. To check it all, run `stet prove --thorough`, and then `stet test --thorough --scripts`.
+
+## The log
+
+A log has a line for each send, acknowledgment and disconnect:
+
+    2027-01-04T08:00:00Z send 42 0-32767/90000  # batch 42 has 90000 bytes, and 0 to 32767 were sent
+    2027-01-04 08:00:09 ack 42 16384/90000      # the server has durably stored its first 16384
+    disconnect
+
+Each file is one site's, and `-` is standard input. To join a site's rotated logs, pipe them in,
+oldest first. LF, CR LF and a lone CR each end one line, even mixed in one log. A line may begin with a
+date or a timestamp, and `#` starts a comment. The time of day is ignored. It follows a T, or else is
+the one word straight after the date, if that begins with one or two digits and a colon.
+
+## Options and exit codes
 
 | Option | What it does |
 |-|-|
@@ -24,20 +100,9 @@ for each verdict, and its backlog history.
 | `--stuck-after N` | How many failures with no advance make a batch stuck (3) |
 | `--within BYTES` | How far apart two failures at "the same place" may be (1% of the batch, up to 65,536) |
 
-It exits with 0, or with 1 if it skipped a line that it couldn't use, 2 for a wrong option or a log
+The program exits with 0, or with 1 if it skipped a line that it couldn't use, 2 for a wrong option or a log
 that can't be read, and 3 if the report couldn't be written. Each skipped line is named on standard
 error.
-
-## The log
-
-Each file is one site's, and `-` is standard input. To join a site's rotated logs, pipe them in,
-oldest first. LF, CR LF and a lone CR each end one line, even mixed in one log. A line may begin with a
-date or a timestamp, and `#` starts a comment. The time of day is ignored. It follows a T, or else is
-the one word straight after the date, if that begins with one or two digits and a colon.
-
-    2027-01-04T08:00:00Z send 42 0-32767/90000  # batch 42 has 90000 bytes, and 0 to 32767 were sent
-    2027-01-04 08:00:09 ack 42 16384/90000      # the server has durably stored its first 16384
-    disconnect
 
 ## What the words mean
 
@@ -140,29 +205,47 @@ before any have no day. Every event still counts, whatever its date.
 
 ## Limits
 
-- A batch may be older than its first line, so a site may be more days behind than the worklist says.
-- A wrong but plausible date is believed, as from a clock that starts the log at 2000-01-01.
-- With `--since`, a clock that ran ahead makes the report start early, since one line that's dated DATE
-  or later is enough.
-- `--since` still reads the whole log, and takes up to about twice the time and memory.
-- The worklist's wait leaves out batches that aren't yet logged.
+Damaged or joined logs can mislead it:
+- A stray or cut line can name a low batch and hold a site back. `speed 12 kB/s` names batch 12, and
+  `send 4`, cut from `send 42`, names batch 4.
+- A batch's only line, cut in its size, can confirm it, as when `ack 42 900/9000` becomes `ack 42 900/900`.
+- Logs that overlap count twice. A client that numbers its batches from 1 again is taken for the old one.
+
+A verdict can only go by what the log shows:
+- A sound batch on a weak link can be STUCK, and a bad one whose sends stop at different bytes can be
+  "weak link, repeating".
+- One new byte can clear STUCK.
+- A connection that breaks before any send isn't an attempt.
 - A log can't tell whether a rebuilt batch holds new data. So a batch that was really repaired shows no
   progress until it passes its old best, and may keep its old verdict until it gets farther or is
   confirmed.
 - A batch that was sent whole, and grows by more than `--within` over the failures that are compared, may
   be "weak link, repeating" and not STUCK.
-- Resending a confirmed batch isn't a failure, so it ends a run of failures. A batch that's resent before
-  every drop is never STUCK or repeating.
-- Very many separate byte ranges in one batch are slow, since the time can grow with the square of their
-  number: 200,000 in descending order take about 10 seconds. A million ordinary lines take under one.
+- A batch that's confirmed, resent and then dropped in every round is never STUCK or repeating.
 
-## What's proved, and what's tested
+Dates and days are only as good as the clinic's clock and its log:
+- A clock that was reset shows in "Last heard".
+- The worklist believes a wrong but plausible date, as from a clock that starts the log at 2000-01-01.
+- A batch may be older than its first line, so a site may be more days behind than the worklist says.
+- The worklist's wait leaves out batches that aren't yet logged.
+
+`--since` has limits of its own:
+- `--batch` says that no usable line mentions a batch that's left out. It also says that the log shows no
+  attempt at a batch, if all of them came before the start.
+- Dropped and discarded bytes may be from before the start.
+- A clock that ran ahead makes the report start early, since one line that's dated DATE or later is enough.
+- It still reads the whole log, and takes up to about twice the time and memory.
+
+A million ordinary lines take under a second. But very many separate byte ranges in one batch are slow,
+since the time can grow with the square of their number: 200,000 in descending order take 10 to 30 seconds.
+
+## The proofs and tests in full
 
 The proofs start from each line as it was parsed, and stop at the numbers and verdicts that the
 report is made from. They cover the runs that finish, and don't rule out a panic. For a report with
 `--since`, only the last item is proved.
 
-Proved, for any log:
+These rules are proved for any log:
 - **Progress.** Only an acknowledgment adds to a site's progress, and only by the bytes that no earlier
   one of that batch covered, at any size. The history's latest row gains just those bytes, its earlier
   rows never change, and its rows add up to the site's progress.
@@ -177,7 +260,7 @@ Proved, for any log:
   batch is then confirmed only by an acknowledgment of all of its latest size.
 - **Attempts.** A send begins one just when none is open, or when it repeats a byte of the open one. An
   attempt gets farther just when the server keeps more than it ever has, or it sends a new byte of a batch
-  that wasn't sent whole at an earlier size. An acknowledgment fails just one kind of attempt: the one that
+  that hasn't been sent whole. An acknowledgment fails just one kind of attempt: the one that
   confirmed a batch of which it drops bytes.
 - **STUCK.** A batch is stuck only if its last three finished attempts (or `--stuck-after`) all failed
   without getting farther. After such a run, an unconfirmed batch is STUCK or "weak link, repeating" as
@@ -198,7 +281,7 @@ Proved, for any log:
   skipped lines, and all that the top table is made from, are those of the usual report. If there's no
   start, or no line before it parses, nothing is left out.
 
-Only tested:
+These jobs are only tested:
 - Splitting a log into lines, parsing each, and finding the batch that a skipped line names.
 - That the lines are applied in order, and that one skipped for its size is still on the list at the end.
 - How many bytes the server dropped, how often a batch's size changed, and on which line.

@@ -145,7 +145,31 @@ pub const hilltop: [u8] = embed "../examples/hilltop.log"
 const lakeside: [u8] = embed "../examples/lakeside.log"
 const riverbend: [u8] = embed "../examples/riverbend.log"
 
-test "the example in README.md" with scenarios {
+test "the examples in README.md" with scenarios {
+  expected_hilltop = """
+    Site              Current through  Newest  Backlog  Last heard  Status
+    examples/hilltop               41      44  1 batch  2027-01-06  batch 42: STUCK
+
+    == examples/hilltop ==
+    The log covers batches 41 to 44, with 5 disconnects.
+    Bytes sent: 262,400 (53,248 resent). Kept: 192,768. Discarded: 69,632.
+
+    Batch    Size    Kept     Sent  Resent  Discarded  Attempts  Verdict
+       42  90,000  32,768  102,400  53,248     69,632         5  STUCK
+
+    Batch 42 is stuck at byte 49,152, with 32,768 kept.
+      Since line 8, 4 attempts have failed without getting any farther.
+      3 of the last 4 broke off there, and none got past it.
+      Other batches made progress meanwhile, so suspect this batch and not the link.
+
+    Backlog history
+    When        Current through  Progress  Resent  Disconnects  Bytes left  Backlog
+    2027-01-04               41    84,768       0            1      57,232        1  #
+    2027-01-05               41    61,000  32,768            2      57,232        1  #
+    2027-01-06               41    47,000  20,480            2      57,232        1  #
+
+    """
+
   expected = """
     Site                Current through  Newest  Backlog  Last heard  Status
     examples/hilltop                 41      44  1 batch  2027-01-06  batch 42: STUCK
@@ -169,6 +193,8 @@ test "the example in README.md" with scenarios {
   ]
 
   scenarios.run(main, autostart: false, files: files, () => {
+    expect run_command("examples/hilltop.log") == CommandResult { stdout: expected_hilltop }
+
     names = files.map(file => file.0).join(" ")
     expect run_command(names).stdout.starts_with(expected)
     expect run_command("--worklist 2027-01-07 {names}").stdout == expected_worklist
