@@ -66,7 +66,8 @@ With several logs, as in `tmp/main examples/*.log`, the report begins with a row
 The program is written in Stet, whose compiler proves these rules for every log, once its lines are parsed:
 
 - A byte counts as progress only the first time that the server acknowledges it, however often it's resent.
-- A site is current only through batches that the server confirmed, with no unconfirmed batch before them.
+- A site is current through a batch only if the server has confirmed it, and every batch before it back to
+  the log's lowest.
 - A batch is STUCK only after repeated attempts have failed without getting any farther.
 - The worklist, which says what to do about each site, never says to wait for a batch that's STUCK,
   repeating or missing.
@@ -237,7 +238,7 @@ Dates and days are only as good as the clinic's clock and its log:
 - It still reads the whole log, and takes up to about twice the time and memory.
 
 A million ordinary lines take under a second. But very many separate byte ranges in one batch are slow,
-since the time can grow with the square of their number: 200,000 in descending order take 10 to 30 seconds.
+since the time can grow with the square of their number: 200,000 in descending order can take half a minute.
 
 ## The proofs and tests in full
 
